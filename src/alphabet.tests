@@ -1,0 +1,29 @@
+test "a drum starts with the blank" {
+  alphabet = Alphabet.parse("AÉ東")
+  expect alphabet.spell([3, 0, 2, 1]) == "東 ÉA"
+  expect alphabet.card_of('É') == 2
+  expect alphabet.card_of('B') is none
+}
+
+test "a letter and its accent share a card" {
+  expect Alphabet.parse("E\u{301}").characters == [' ', 'É']
+}
+
+test "a character can't be on two cards" {
+  expect Alphabet.parse("ABA") fails :repeated('A')
+  expect Alphabet.parse("A B") fails :repeated(' ')
+}
+
+test "a card has to show something" {
+  expect Alphabet.parse(each("\t", "\u{1b}", "\u{200b}", "\u{301}")) fails :unprintable(_)
+}
+
+test "a drum holds 256 cards" {
+  var characters = ""
+  for code in 0x4e00..0x4eff {
+    characters.push_char(Char.of(u32(code)) else panic("it's valid"))
+  }
+
+  expect Alphabet.parse(characters).size() == 256
+  expect Alphabet.parse("{characters}A") fails :no_room('A')
+}
