@@ -10,7 +10,7 @@ pub type MotorLimit = Int where it >= 1, "must be at least 1"
 pub data Effort { ticks: Int = 0, flaps: Int = 0 }
 
 // Fewer flaps break a tie, as they mean less wear. They also lead a search across level ground.
-pub fn Effort.beats(self, other: Effort) -> Bool { (@ticks, @flaps) < (other.ticks, other.flaps) }
+pub fn Effort.rank(self) -> (Int, Int) { (@ticks, @flaps) }
 
 pub fn Effort.add(edit self, more: Effort) {
   @ticks += more.ticks

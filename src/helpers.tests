@@ -1,0 +1,16 @@
+// Small worlds for generated tests, in which drums often want the same cards and the same motors.
+import ./alphabet { Alphabet }
+import ./sample { Sample }
+
+pub type Letter = Int where 0 <= it < 6
+pub type Word = [Letter; 5]
+pub type FewMotors = Int where 1 <= it <= 6
+
+pub const small_drum = " ABCDE"
+
+pub fn spell(word: Word) -> Text { word.map(letter => "{Char(small_drum[letter])}").join("") }
+
+// This starts with a blank message, so that the sample is never empty.
+pub fn small_sample(words: [Word]) -> Sample {
+  Sample.parse("     \n" + words.map(spell).join("\n"), Alphabet.parse(small_drum[1..]))
+}

@@ -1,0 +1,53 @@
+// Improves the order of the cards by local swaps, until no swap helps.
+import ./order { Card, Order }
+import ./sample { Sample }
+import ./timing { MotorLimit, sample_effort, total_ticks }
+
+pub fn plan(sample: Sample, motors: MotorLimit) -> Order {
+  spec original = Order.original(sample.alphabet.size())
+  claim result.size == original.size
+  claim total_ticks(result, sample.screens, motors) <= total_ticks(original, sample.screens, motors)
+
+  var best = Order.original(sample.alphabet.size())
+  var least = sample_effort(best, sample, motors)
+  var card = 0, fruitless_cards = 0
+  while fruitless_cards < best.size {
+    invariant best.size == original.size
+    invariant least.ticks == total_ticks(best, sample.screens, motors)
+    invariant least.ticks <= total_ticks(original, sample.screens, motors)
+
+    fruitless_cards += 1
+    candidates = neighbors(best, u8(card))
+    if candidates.min_by(order => sample_effort(order, sample, motors).rank()) is some(proposal) {
+      effort = sample_effort(proposal, sample, motors)
+      if effort.rank() < least.rank() { (best, least, fruitless_cards) = (proposal, effort, 0) }
+    }
+
+    card = (card + 1) % best.size
+  }
+
+  best
+}
+
+// Returns each order in which the card has traded places with a later one of the alphabet, or has
+// been carried forward by swapping it with one neighbor after another.
+fn neighbors(order: Order, card: Card) -> List<Order> {
+  require card < order.size
+  claim every neighbor in result { neighbor.size == order.size }
+
+  var found = List<Order>()
+  for other in Int(card) + 1..order.size {
+    var traded = order
+    traded.swap(card, u8(other))
+    found.push(traded)
+  }
+
+  // After passing every other card, it would be back where it began.
+  var carried = order
+  for _ in 0..order.size - 2 {
+    carried.swap(card, carried.card_after(card, 1))
+    found.push(carried)
+  }
+
+  found
+}

@@ -1,0 +1,63 @@
+import ./alphabet { Alphabet }
+import ./helpers { FewMotors, Word, small_drum, small_sample, spell }
+
+// Times the words a tick at a time, always powering the drums that have farthest to go.
+fn model_ticks(drum: Str, words: [Word], motors: Int) -> Int {
+  var showing = "     ", ticks = 0
+  for word in words {
+    wanted = spell(word)
+    var left = List.filled_by(5, i => model_flaps(drum, showing[i], wanted[i]))
+    while left.sum() > 0 {
+      left.sort_by(flaps => -flaps)
+      for i in 0..5 {
+        if i < motors and left[i] > 0 { left[i] -= 1 }
+      }
+
+      ticks += 1
+    }
+
+    showing = wanted
+  }
+
+  ticks
+}
+
+fn model_flaps(drum: Str, from: u8, to: u8) -> Int {
+  start = drum.bytes.find(from) else panic("it's on the drum")
+  drum.repeat(2).bytes[start..].find(to) else panic("it's on the drum")
+}
+
+test "a countdown reverses the drum" {
+  sample = Sample.parse("5\n4\n3\n2\n1", Alphabet.parse("12345"))
+  expect sample.alphabet.spell(plan(sample, 1).from_home()) == " 54321"
+}
+
+test "an order that can't be beaten is left alone" {
+  expect plan(Sample.parse("A\nB\nC"), 1) == Order.original(37)
+}
+
+test "drums of one or two cards have only one order" {
+  expect plan(Sample.parse(" ", Alphabet.parse("")), 1).from_home() == [0]
+  expect plan(Sample.parse("X", Alphabet.parse("X")), 1).from_home() == [0, 1]
+}
+
+test "by a model's clock, the plan is no slower, and no swap would speed it up" (
+  words: List<Word>,
+  motors: FewMotors,
+) {
+  sample = small_sample(words)
+  chosen = plan(sample, motors)
+  drum = sample.alphabet.spell(chosen.from_home())
+  expect drum.bytes.sorted() == small_drum.bytes
+
+  ticks = model_ticks(drum, words, motors)
+  expect ticks == sample_effort(chosen, sample, motors).ticks
+  expect ticks <= model_ticks(small_drum, words, motors)
+  for i in 0..drum.size {
+    for j in 0..i {
+      var swapped = copy drum.bytes
+      swapped.swap(i, j)
+      expect ticks <= model_ticks(swapped.utf8_lossy(), words, motors)
+    }
+  }
+}
