@@ -1,0 +1,7 @@
+GOOD MORNING
+FRESH COFFEE
+ HOT SCONES
+SOUP AT NOON
+TEA AND CAKE
+LAST ORDERS
+ GOOD NIGHT
