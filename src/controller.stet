@@ -1,0 +1,109 @@
+// Chooses which motors run in each tick, and says when a message is complete.
+//
+// Drums start in reading order, and keep their power until they arrive, so a change ripples across
+// the sign. But a drum that can't wait any longer without delaying the message takes the power of
+// one that can. That's enough to finish in the fewest ticks possible.
+import ./drum { Drum }
+import ./order { CardCount }
+import ./sample { DrumCount }
+import ./timing { MotorLimit, fewest_ticks }
+
+pub type DrumNumber = u32
+
+// This is all that the controller can do to the hardware. There's no way to turn a drum backward.
+pub port Motors {
+  // Powers a drum's motor for this tick. Returns true if its home sensor fired.
+  pulse(drum: DrumNumber) -> Bool
+}
+
+pub type Controller {
+  pub readonly card_count: CardCount,
+  pub readonly motor_limit: MotorLimit,
+  pub readonly drums: List<Drum>,
+  pub readonly slips_detected: Int = 0,
+  // The drums that still have to turn. Those at the end of the list have the power.
+  queue: List<DrumNumber> = [],
+  flaps_left: Int = 0,  // The total for all drums.
+}
+  // No drum is forgotten.
+  claim every number, drum in @drums {
+    drum.is_settled() or any queued in @queue { queued == number }
+  }
+
+pub fn Controller.new(
+  drum_count: DrumCount,
+  card_count: CardCount,
+  motor_limit: MotorLimit,
+) -> Controller {
+  Controller { card_count, motor_limit, drums: List.filled(drum_count, Drum.at_home()) }
+}
+
+// Starts a change. Each target is a place, counted from home.
+pub fn Controller.aim(edit self, targets: [u8]) {
+  require targets.size == @drums.size
+  claim @drums.size == targets.size
+  claim every number, drum in @drums {
+    drum.target == targets[number] and drum.is_seeking == (old @drums)[number].is_seeking
+  }
+
+  @queue.clear()
+  @flaps_left = 0
+  for number in reverse 0..targets.size {
+    edit drum = @drums[number]
+    drum.aim(targets[number])
+    @flaps_left += drum.flaps_left(@card_count)
+    if not drum.is_settled() { @queue.push(u32(number)) }
+  }
+}
+
+pub fn Controller.is_complete(self) -> Bool {
+  claim if result {
+    every drum in @drums { not drum.is_seeking and drum.counted == drum.target }
+  }
+
+  @queue.is_empty()
+}
+
+pub fn Controller.tick(edit self) {
+  claim Motors.pulse.calls.size <= old @motor_limit
+
+  // Only a drum's own home sensor can clear a slip that was detected.
+  claim @drums.size == old @drums.size
+  claim every number, drum in old @drums {
+    if drum.is_seeking and not @drums[number].is_seeking {
+      any Motors.pulse(pulsed) returned saw_home { pulsed == number and saw_home }
+    }
+  }
+
+  waiting = max(@queue.size - @motor_limit, 0)
+
+  // No drum is urgent while the end is over a turn away, so most ticks don't look at those waiting.
+  if waiting > 0 and @flaps_left <= @card_count * @motor_limit { @power_urgent_drums(waiting) }
+
+  for slot in reverse waiting..@queue.size {
+    number = @queue[slot]
+    edit drum = @drums[number]
+    earlier = drum
+    drum.count_pulse(Motors.pulse(number), @card_count)
+    @flaps_left += drum.flaps_left(@card_count) - earlier.flaps_left(@card_count)
+    if drum.is_seeking and not earlier.is_seeking { @slips_detected += 1 }
+    if drum.is_settled() { _ = @queue.swap_remove(slot) }
+  }
+}
+
+// A drum is urgent if it needs every tick that's left. There's always enough power for those, since
+// the ticks that are left allow for every flap.
+fn Controller.power_urgent_drums(edit self, waiting: Int) {
+  var longest = 0
+  for slot in 0..@queue.size { longest = max(longest, @flaps_left_at(slot)) }
+  ticks_left = fewest_ticks(longest, @flaps_left, @motor_limit)
+
+  var powered = waiting
+  for slot in 0..waiting {
+    if @flaps_left_at(slot) < ticks_left { continue }
+    while @flaps_left_at(powered) == ticks_left { powered += 1 }
+    @queue.swap(slot, powered)
+  }
+}
+
+fn Controller.flaps_left_at(self, slot: Int) -> Int { @drums[@queue[slot]].flaps_left(@card_count) }
