@@ -1,0 +1,62 @@
+// A whole simulated sign: the controller wired to the mechanism, and watched from outside.
+import ./controller { Controller, Motors }
+import ./mechanism { Faults, Mechanism }
+import ./order { Card, Order, blank }
+import ./sample { DrumCount }
+import ./timing { MotorLimit }
+
+pub type Sign {
+  order: Order,
+  pub readonly controller: Controller,
+  pub readonly mechanism: Mechanism,
+}
+
+// What happened between a message's arrival and its being declared complete.
+pub data Change {
+  clatter: List<Int> = [],  // How many flaps fell in each tick.
+  peak_motors: Int = 0,
+  missed_flaps: Int = 0,
+  slips_corrected: Int = 0,
+}
+
+pub fn Change.ticks(self) -> Int { @clatter.size }
+
+pub fn Sign.new(order: Order, drum_count: DrumCount, motors: MotorLimit, faults: Faults) -> Sign {
+  claim result.controller.motor_limit == motors
+
+  Sign {
+    order,
+    controller: Controller.new(drum_count, order.size, motors),
+    mechanism: Mechanism.new(drum_count, order.size, faults),
+  }
+}
+
+// Runs until the message is complete. After each tick, `watch` gets the sign and the ticks so far.
+pub fn Sign.show<E>(edit self, message: [Card], watch: fn(Sign, Int) fails E) -> Change fails E {
+  claim @controller.motor_limit == old @controller.motor_limit
+  claim if succeeds {
+    every number, drum in @controller.drums {
+      not drum.is_seeking and drum.counted == @order.distance(blank, message[number])
+    }
+  }
+
+  var change = Change {}
+  slips_before = @controller.slips_detected
+  @controller.aim(message.map(card => u8(@order.distance(blank, card))))
+  while not @controller.is_complete() {
+    @mechanism.begin_tick()
+    with Motors = edit @mechanism { @controller.tick() }
+
+    change.clatter.push(@mechanism.powered.size - @mechanism.missed)
+    change.peak_motors = max(change.peak_motors, @mechanism.powered.size)
+    change.missed_flaps += @mechanism.missed
+    watch(self, change.ticks())
+  }
+
+  Change { ..change, slips_corrected: @controller.slips_detected - slips_before }
+}
+
+// Returns the cards that a passer-by sees, which may not be the ones that the controller expects.
+pub fn Sign.showing(self) -> List<Card> {
+  @mechanism.places.map(place => @order.card_after(blank, place))
+}

@@ -1,0 +1,93 @@
+import bytes
+import random
+import ./helpers { FewMotors, Word, small_sample }
+import ./planner
+import ./timing
+
+test "without slips, each message appears in exactly the planned time" (
+  words: List<Word>,
+  motors: FewMotors,
+) {
+  sample = small_sample(words)
+  order = planner.plan(sample, motors)
+  var sign = Sign.new(order, sample.drum_count, motors, Faults {})
+  for message in sample.messages() {
+    planned = timing.change_effort(order, sign.showing(), message, motors)
+    change = sign.show(message, (_, _) => {})
+    expect sign.showing() == message
+    expect change.ticks() == planned.ticks and change.clatter.sum() == planned.flaps
+    expect change.missed_flaps == 0 and change.slips_corrected == 0
+  }
+}
+
+test "a large sign keeps to the planned time too" {
+  cards = each(2, 40, 256)
+  motors = each(1, 7, 99, 100, Int.max_value())
+  order = Order.original(cards)
+  var sign = Sign.new(order, 100, motors, Faults {}), rng = random.new(cards)
+  for _ in 0..3 {
+    message = List.filled_by(100, _ => u8(rng.below(cards)))
+    planned = timing.change_effort(order, sign.showing(), message, motors)
+    expect sign.show(message, (_, _) => {}).ticks() == planned.ticks
+    expect sign.showing() == message
+  }
+}
+
+test "with slips, a passer-by sees every rule kept" (
+  words: List<Word>,
+  motors: FewMotors,
+  seed: Int,
+) {
+  var sign = Sign.new(Order.original(6), 5, motors, Faults { slip_rate: 0.3, seed })
+  for message in small_sample(words).messages() {
+    var seen = sign.showing(), flaps = 0
+
+    // Whether each drum has been home during this change, and has missed nothing since.
+    var is_trusted = [false; 5], was_seeking = [false; 5], was_home = [false; 5]
+    change = sign.show(message, (now, _) => {
+      expect now.mechanism.powered.size <= motors
+      for drum, card in now.showing() {
+        is_powered = now.mechanism.powered.has(u32(drum))
+        if card != seen[drum] {
+          expect is_powered and card == (seen[drum] + 1) % 6
+          flaps += 1
+          if card == blank { (is_trusted[drum], was_home[drum]) = (true, true) }
+        } else if is_powered {
+          is_trusted[drum] = false
+        }
+
+        if now.controller.drums[drum].is_seeking { was_seeking[drum] = true }
+      }
+
+      seen = now.showing()
+    })
+
+    expect change.clatter.sum() == flaps
+    expect change.slips_corrected == was_seeking.count(it => it)
+    for drum in 0..5 {
+      if was_seeking[drum] { expect was_home[drum] }
+      if is_trusted[drum] { expect seen[drum] == message[drum] }
+    }
+  }
+}
+
+test "flaps are missed at about the rate that's asked for" {
+  var sign = Sign.new(Order.original(101), 100, 8, Faults { slip_rate: 0.1 })
+  change = sign.show([100; 100], (_, _) => {})
+  expect 900 <= change.missed_flaps <= 1100
+  expect change.clatter.sum() + change.missed_flaps == 10_000
+  expect change.peak_motors == 8
+}
+
+test "a drum takes four bytes, and four more while it's queued" {
+  var resting = List<Int>(), turning = List<Int>()
+  for drum_count in [1024, 2048] {
+    var sign = Sign.new(Order.original(40), drum_count, 8, Faults {})
+    resting.push(bytes.memory_size(sign) else panic("a sign can be measured"))
+    sign.controller.aim(List.filled(drum_count, u8(1)))
+    turning.push(bytes.memory_size(sign) else panic("a sign can be measured"))
+  }
+
+  expect resting[1] - resting[0] == 4 * 1024
+  expect turning[1] - turning[0] == 8 * 1024
+}
