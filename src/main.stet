@@ -3,23 +3,40 @@ import cli
 import io
 import system
 import ./alphabet { Alphabet }
+import ./mechanism { Faults, SlipRate }
+import ./order { Order }
 import ./planner
 import ./report
 import ./sample { Sample }
+import ./sign { Sign }
 import ./timing { MotorLimit }
 
 // Plans and simulates a split-flap sign. FILE has a message on each line, or messages of several
 // rows with a line of --- between them. Use - for standard input.
 data Options {
-  drum: Text?,             // the original cards after the blank (default: A-Z, 0-9 and any others)
+  drum: Text?,  // the original cards after the blank (default: A-Z, 0-9 and any others)
   motors: MotorLimit = 8,  // how many motors may run at once
+  keep_order: Bool,  // simulate the original order, without planning
+  slip_rate: SlipRate = 0.001,  // the chance that a simulated flap is missed
+  seed: Int = 1,  // chooses which flaps are missed
   command: Command,
 }
 
 type Command =
-  | plan(file: cli.FileOrDash)  // find a faster order for the cards
+  | plan(file: cli.FileOrDash)             // find a faster order for the cards
+  | run(file: cli.FileOrDash, RunOptions)  // print each message's frame, clatter and settling time
 
-Options is cli.Cli { drum as "--drum CARDS", command as "COMMAND" }
+data RunOptions {
+  frames: FrameInterval?,  // also print a frame every N ticks of 50 ms
+}
+
+type FrameInterval = Int where it >= 1, "must be at least 1"
+
+Options is cli.Cli {
+  drum as "--drum CARDS", slip_rate as "--slip-rate P", command as "COMMAND"
+}
+
+RunOptions is cli.Cli
 
 // Each of these holds the message for the user.
 type Failure = bad_messages(Text) | bad_option(Text) | read_failed(Text) | write_failed(Text)
@@ -45,9 +62,27 @@ fn print_plan(sample: Sample, motors: MotorLimit) {
   print(report.comparison(sample, planner.plan(sample, motors), motors))
 }
 
+fn build_sign(sample: Sample, options: Options) -> Sign {
+  claim result.controller.motor_limit == options.motors
+
+  order = if options.keep_order {
+    Order.original(sample.alphabet.size())
+  } else {
+    planner.plan(sample, options.motors)
+  }
+
+  faults = Faults { slip_rate: options.slip_rate, seed: options.seed }
+  Sign.new(order, sample.drum_count, options.motors, faults)
+}
+
 fn execute(options: Options) {
   match options.command {
     :plan(file) => print_plan(read_sample(file, options.drum), options.motors)
+    :run(file, run) => {
+      sample = read_sample(file, options.drum)
+      var sign = build_sign(sample, options)
+      report.simulation(edit sign, sample, run.frames, text => print(text))
+    }
   }
 }
 

@@ -22,6 +22,67 @@ test "plan compares the chosen order with the original" with scenarios {
   })
 }
 
+// With this seed, the first drum misses both of its first two flaps.
+test "run shows a slip, the search for home, and the correction" with scenarios {
+  expected = """
+    2 messages on 1 x 2 drums of 3 cards, with power for 8 motors
+    cards after the blank: 12
+
+    message 1 at 0.10 s
+    ┌────┐
+    │  2 │ **
+    └────┘
+
+    message 1 settled in 0.10 s
+    ┌────┐
+    │  2 │
+    └────┘
+    clatter ▄▄
+    2 flaps fell, 2 missed, 0 slips corrected, 2 motors at most
+    undetected slip: row 1, column 1 shows ' ' for '2'
+
+    message 2 at 0.10 s
+    ┌────┐
+    │ 21 │ ?*
+    └────┘
+
+    message 2 at 0.20 s
+    ┌────┐
+    │ 11 │ *.
+    └────┘
+
+    message 2 settled in 0.20 s
+    ┌────┐
+    │ 11 │
+    └────┘
+    clatter ██▄▄
+    6 flaps fell, 0 missed, 1 slip corrected, 2 motors at most
+
+    0.30 s in all, and 1 message with a wrong card
+
+    """
+  arguments = "run - --drum 12 --keep-order --slip-rate 0.2 --seed 2 --frames 2"
+  with_tool(() => {
+    expect run_command(arguments, input: "22\n11\n") == CommandResult { stdout: expected }
+  })
+}
+
+test "run takes the times that plan gave" with scenarios {
+  arguments = "run countdown --drum 123 --motors 1 --slip-rate 0"
+  with_tool(() => {
+    expect run_command(arguments).stdout.contains("\n0.30 s in all, and 0 messages")
+    expect run_command("{arguments} --keep-order").stdout
+      .contains("\n0.90 s in all, and 0 messages")
+  })
+}
+
+test "a repeated message settles at once" with scenarios {
+  with_tool(() => {
+    expect run_command("run -", input: "A\nA").stdout
+      .contains("message 2 settled in 0.00 s\n┌───┐\n│ A │\n└───┘\nno drum turned\n")
+  })
+}
+
 test "bad messages exit with 1" with scenarios {
   with_tool(() => {
     expect run_command("plan -", input: "") == refusal(1, "there are no messages")
@@ -39,6 +100,9 @@ test "a bad command line exits with 2" with scenarios {
     expect run_command("plan countdown --drum 1231")
       == refusal(2, "--drum: '1' is on the drum twice")
     expect run_command("plan countdown --motors 0").exit_code == 2
+    for option in ["--frames 0", "--slip-rate 1", "--slip-rate -0.1", "--slip-rate nan"] {
+      expect run_command("run countdown {option}").exit_code == 2
+    }
   })
 }
 

@@ -1,9 +1,14 @@
 // Words the results for the sign maker.
 import shlex
 import unicode
-import ./order { Order }
+import ./frame
+import ./order { Card, Order }
 import ./sample { Sample }
+import ./sign { Change, Sign }
 import ./timing { MotorLimit, sample_effort, tick_time }
+
+const bars: [Char; 9] = ['_', '▁', '▂', '▃', '▄', '▅', '▆', '▇', '█']
+const max_bars = 60
 
 pub fn heading(sample: Sample, motors: MotorLimit) -> Text {
   messages = sample.messages().size.with_noun("message", "messages")
@@ -20,6 +25,64 @@ pub fn comparison(sample: Sample, chosen: Order, motors: MotorLimit) -> Text {
   }
 
   unicode.format_table(rows, [:left, :right, :right])
+}
+
+// Shows each message on the sign, and writes what happened as it goes.
+pub fn simulation<E>(edit sign: Sign, sample: Sample, ticks_per_frame: Int?, write: fn(Str) fails E)
+    fails E {
+  write(heading(sample, sign.controller.motor_limit))
+  write("cards after the blank: {cards(sample, sign.order)}\n")
+  var total_ticks = 0, wrong_messages = 0
+  for index, message in sample.messages() {
+    change = sign.show(message, (turning, ticks) => {
+      if ticks_per_frame is some(interval) and ticks % interval == 0 {
+        write("\nmessage {index + 1} at {seconds(ticks)}\n{frame.with_motors(turning, sample)}")
+      }
+    })
+
+    write("\nmessage {index + 1} settled in {seconds(change.ticks())}\n")
+    write(frame.still(sign, sample))
+    write(activity(change, sign.most_motors()))
+    write(wrong_cards(sample, sign.showing(), message))
+    total_ticks += change.ticks()
+    wrong_messages += Int(sign.showing() != message)
+  }
+
+  wrong = wrong_messages.with_noun("message", "messages")
+  write("\n{seconds(total_ticks)} in all, and {wrong} with a wrong card\n")
+}
+
+fn activity(change: Change, most_motors: Int) -> Text {
+  if change.ticks() == 0 { return "no drum turned\n" }
+  flaps = change.clatter.sum().with_noun("flap", "flaps")
+  motors = change.peak_motors.with_noun("motor", "motors")
+  slips = change.slips_corrected.with_noun("slip", "slips")
+  "clatter {clatter_bars(change.clatter, most_motors)}\n"
+    + "{flaps} fell, {change.missed_flaps.with_commas()} missed, {slips} corrected, {motors} at most\n"
+}
+
+// Draws a bar for each tick, or for each few of a long change. Only silence gets the lowest.
+fn clatter_bars(clatter: [Int], loudest: Int) -> Text {
+  require clatter.size > 0
+
+  var text = ""
+  for ticks in clatter.chunks(clatter.size.ceil_div(max_bars)) {
+    text.push_char(bars[((bars.size - 1) * ticks.sum()).ceil_div(loudest * ticks.size)])
+  }
+
+  text
+}
+
+fn wrong_cards(sample: Sample, showing: [Card], message: [Card]) -> Text {
+  var text = ""
+  for drum, card in showing {
+    if card == message[drum] { continue }
+    (row, column) = (drum / sample.columns + 1, drum % sample.columns + 1)
+    (shown, wanted) = (sample.alphabet.characters[card], sample.alphabet.characters[message[drum]])
+    text.add("undetected slip: row {row}, column {column} shows '{shown}' for '{wanted}'\n")
+  }
+
+  text
 }
 
 // The cards are quoted if a shell needs that, so that they can be pasted after `--drum=`.

@@ -6,7 +6,7 @@ import ./sample { DrumCount }
 import ./timing { MotorLimit }
 
 pub type Sign {
-  order: Order,
+  pub readonly order: Order,
   pub readonly controller: Controller,
   pub readonly mechanism: Mechanism,
 }
@@ -60,3 +60,5 @@ pub fn Sign.show<E>(edit self, message: [Card], watch: fn(Sign, Int) fails E) ->
 pub fn Sign.showing(self) -> List<Card> {
   @mechanism.places.map(place => @order.card_after(blank, place))
 }
+
+pub fn Sign.most_motors(self) -> Int { min(@controller.motor_limit, @controller.drums.size) }

@@ -1,0 +1,51 @@
+// Draws a sign as it looks at one moment.
+import unicode
+import ./sample { Sample }
+import ./sign { Sign }
+
+pub fn still(sign: Sign, sample: Sample) -> Text { card_lines(sign, sample).join("\n") + "\n" }
+
+// Draws a map of the motors beside the cards: * is powered, ? is powered and seeking home, and . is
+// off.
+pub fn with_motors(sign: Sign, sample: Sample) -> Text {
+  var marks = List.filled(sample.drum_count, u8('.'))
+  for drum in sign.mechanism.powered {
+    marks[drum] = if sign.controller.drums[drum].is_seeking { '?' } else { '*' }
+  }
+
+  var lines = card_lines(sign, sample)
+  for row, row_marks in marks.chunks(sample.columns) {
+    lines[1 + row].add(" {row_marks.utf8_lossy()}")
+  }
+
+  lines.join("\n") + "\n"
+}
+
+// Every card is as wide as the widest character, so the frame keeps its shape as the drums turn.
+pub fn card_width(sample: Sample) -> Int {
+  if sample.alphabet.characters.any(character => unicode.char_width(character) == 2) {
+    2
+  } else {
+    1
+  }
+}
+
+fn card_lines(sign: Sign, sample: Sample) -> List<Text> {
+  width = card_width(sample)
+  edge = "─".repeat(sample.columns * width + 2)
+  cards = sign.showing()
+  var lines: List<Text> = ["┌{edge}┐"]
+  for row in cards.chunks(sample.columns) {
+    var line = "│ "
+    for card in row {
+      character = sample.alphabet.characters[card]
+      line.push_char(character)
+      if unicode.char_width(character) < width { line.push(' ') }
+    }
+
+    lines.push(line + " │")
+  }
+
+  lines.push("└{edge}┘")
+  lines
+}
