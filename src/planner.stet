@@ -1,7 +1,8 @@
 // Improves the order of the cards by local swaps, until no swap helps.
 import ./order { Card, Order }
 import ./sample { Sample }
-import ./timing { MotorLimit, sample_effort, total_ticks }
+import ./scoring
+import ./timing { Effort, MotorLimit, sample_effort, total_ticks }
 
 pub fn plan(sample: Sample, motors: MotorLimit) -> Order {
   spec original = Order.original(sample.alphabet.size())
@@ -17,8 +18,8 @@ pub fn plan(sample: Sample, motors: MotorLimit) -> Order {
     invariant least.ticks <= total_ticks(original, sample.screens, motors)
 
     fruitless_cards += 1
-    candidates = neighbors(best, u8(card))
-    if candidates.min_by(order => sample_effort(order, sample, motors).rank()) is some(proposal) {
+    if propose(best, u8(card), sample, motors, least) is some(proposal) {
+      // The vector code only proposes. It's the proved timing that decides.
       effort = sample_effort(proposal, sample, motors)
       if effort.rank() < least.rank() { (best, least, fruitless_cards) = (proposal, effort, 0) }
     }
@@ -27,6 +28,14 @@ pub fn plan(sample: Sample, motors: MotorLimit) -> Order {
   }
 
   best
+}
+
+// Returns the best order that moving this card can reach, if it beats `least`.
+fn propose(order: Order, card: Card, sample: Sample, motors: MotorLimit, least: Effort) -> Order? {
+  candidates = neighbors(order, card)
+  efforts = scoring.efforts(candidates, sample, motors)
+  best = try efforts.find_min_by(effort => effort.rank())
+  if efforts[best].rank() < least.rank() { candidates[best] } else { none }
 }
 
 // Returns each order in which the card has traded places with a later one of the alphabet, or has

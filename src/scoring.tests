@@ -1,0 +1,53 @@
+import random
+import ./alphabet { Alphabet }
+import ./timing { sample_effort }
+
+fn alphabet_of(cards: CardCount) -> Alphabet {
+  var alphabet = Alphabet.parse("")
+  for card in 1..cards {
+    _ = alphabet.add(Char.of(u32(0x4e00 + card)) else panic("it's valid"))
+  }
+
+  alphabet
+}
+
+fn expect_plain_efforts(
+  cards: CardCount,
+  drums: Int,
+  messages: Int,
+  motors: MotorLimit,
+  seed: Int,
+) {
+  var rng = random.new(seed)
+  alphabet = alphabet_of(cards)
+  lines =
+    List.filled_by(messages, _ => alphabet.spell(List.filled_by(drums, _ => u8(rng.below(cards)))))
+  sample = Sample.parse(lines.join("\n"), alphabet)
+
+  var order = Order.original(cards), orders = List<Order>()
+  for _ in 0..lanes + 3 {
+    order.swap(u8(rng.below(cards)), u8(rng.below(cards)))
+    orders.push(order)
+  }
+
+  expect efforts(orders, sample, motors) == orders.map(each => sample_effort(each, sample, motors))
+}
+
+test "each lane gives the plain answer" (
+  cards: CardCount,
+  drums: u8,
+  motors: MotorLimit,
+  seed: Int,
+) {
+  expect_plain_efforts(cards, 1 + Int(drums), 3, motors, seed)
+}
+
+test "so does a sample of several blocks and several parts" {
+  expect_plain_efforts(each(40, 256), each(256, 257, 600), 130, 8, 1)
+}
+
+test "a block holds the longest journeys that there are" {
+  alphabet = alphabet_of(256)
+  sample = Sample.parse(alphabet.spell([255; 1000]), alphabet)
+  expect efforts([Order.original(256)], sample, 2) == [Effort { ticks: 127_500, flaps: 255_000 }]
+}
