@@ -21,8 +21,13 @@ pub fn with_motors(sign: Sign, sample: Sample) -> Text {
   lines.join("\n") + "\n"
 }
 
+// Returns how many columns and lines of a terminal a still frame takes.
+pub fn size(sample: Sample) -> (Int, Int) {
+  (sample.columns * card_width(sample) + 4, sample.rows() + 2)
+}
+
 // Every card is as wide as the widest character, so the frame keeps its shape as the drums turn.
-pub fn card_width(sample: Sample) -> Int {
+fn card_width(sample: Sample) -> Int {
   if sample.alphabet.characters.any(character => unicode.char_width(character) == 2) {
     2
   } else {

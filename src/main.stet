@@ -2,14 +2,16 @@
 import cli
 import io
 import system
+import tasks
 import ./alphabet { Alphabet }
+import ./frame
 import ./mechanism { Faults, SlipRate }
 import ./order { Order }
 import ./planner
 import ./report
 import ./sample { Sample }
 import ./sign { Sign }
-import ./timing { MotorLimit }
+import ./timing { MotorLimit, pause_ticks, tick_time }
 
 // Plans and simulates a split-flap sign. FILE has a message on each line, or messages of several
 // rows with a line of --- between them. Use - for standard input.
@@ -25,6 +27,7 @@ data Options {
 type Command =
   | plan(file: cli.FileOrDash)             // find a faster order for the cards
   | run(file: cli.FileOrDash, RunOptions)  // print each message's frame, clatter and settling time
+  | play(file: cli.FileOrDash)             // watch the sign change in the terminal
 
 data RunOptions {
   frames: FrameInterval?,  // also print a frame every N ticks of 50 ms
@@ -39,11 +42,11 @@ Options is cli.Cli {
 RunOptions is cli.Cli
 
 // Each of these holds the message for the user.
-type Failure = bad_messages(Text) | bad_option(Text) | read_failed(Text) | write_failed(Text)
+type Failure = bad_messages(Text) | bad_usage(Text) | read_failed(Text) | write_failed(Text)
 
 fn read_sample(file: cli.FileOrDash, cards: Text?) -> Sample {
   drum = cards.map(text => Alphabet.parse(text)) catch e {
-    fail Failure.bad_option("--drum: {e.message()}")
+    fail Failure.bad_usage("--drum: {e.message()}")
   }
 
   bytes = io.reader_or_stdin(file.path()).read_all() catch e { fail Failure.read_failed("{e}") }
@@ -75,14 +78,37 @@ fn build_sign(sample: Sample, options: Options) -> Sign {
   Sign.new(order, sample.drum_count, options.motors, faults)
 }
 
+fn print_run(sample: Sample, options: Options, frames: FrameInterval?) {
+  var sign = build_sign(sample, options)
+  report.simulation(edit sign, sample, frames, text => print(text))
+}
+
+// Each frame is drawn over the last. No terminal mode is changed, so Ctrl-C is safe at any time.
+fn play(sample: Sample, options: Options) {
+  (width, height) = frame.size(sample)
+  fits = Terminal.size(:output) is :ok(columns, lines) and columns >= width and lines > height
+  if not fits {
+    fail Failure.bad_usage(
+      "play needs a terminal of at least {width} columns and {height + 1} lines"
+    )
+  }
+
+  var sign = build_sign(sample, options)
+  print(frame.still(sign, sample))
+  for message in sample.messages() {
+    _ = tasks.sleep(tick_time * pause_ticks)
+    _ = sign.show(message, (turning, _) => {
+      _ = tasks.sleep(tick_time)
+      print("\u{1b}[{height}F{frame.still(turning, sample)}")
+    })
+  }
+}
+
 fn execute(options: Options) {
   match options.command {
     :plan(file) => print_plan(read_sample(file, options.drum), options.motors)
-    :run(file, run) => {
-      sample = read_sample(file, options.drum)
-      var sign = build_sign(sample, options)
-      report.simulation(edit sign, sample, run.frames, text => print(text))
-    }
+    :run(file, run) => print_run(read_sample(file, options.drum), options, run.frames)
+    :play(file) => play(read_sample(file, options.drum), options)
   }
 }
 
@@ -95,7 +121,7 @@ fn main() -> u8 {
   execute(options) catch failure {
     return match failure {
       :bad_messages(message) => report_error(1, message)
-      :bad_option(message) | :read_failed(message) => report_error(2, message)
+      :bad_usage(message) | :read_failed(message) => report_error(2, message)
       :write_failed(message) => report_error(3, message)
     }
   }

@@ -83,6 +83,24 @@ test "a repeated message settles at once" with scenarios {
   })
 }
 
+test "play draws a frame for each tick, over the one before" with scenarios {
+  frames = ["  ", "33", "22", "11"].map(cards => "┌────┐\n│ {cards} │\n└────┘\n")
+  with_tool(() => {
+    process = start_command("play countdown --drum 123 --slip-rate 0", has_terminal: true)
+    expect process.wait_for_exit(1m) == 0
+    expect process.terminal_output().replace("\r", "") == frames.join("\u{1b}[3F")
+  })
+}
+
+test "play needs a terminal that the sign fits" with scenarios {
+  with_tool(() => {
+    expect run_command("play countdown")
+      == refusal(2, "play needs a terminal of at least 6 columns and 4 lines")
+    write_file("wide", "A".repeat(200))
+    expect start_command("play wide", has_terminal: true).wait_for_exit(1m) == 2
+  })
+}
+
 test "bad messages exit with 1" with scenarios {
   with_tool(() => {
     expect run_command("plan -", input: "") == refusal(1, "there are no messages")

@@ -5,6 +5,9 @@ import ./sample { Sample }
 // In one tick, each motor that's powered drops one flap.
 pub const tick_time = 50ms
 
+// When a sample is performed, each message stays up this long. It's no part of a settling time.
+pub const pause_ticks = 24
+
 pub type MotorLimit = Int where it >= 1, "must be at least 1"
 
 pub data Effort { ticks: Int = 0, flaps: Int = 0 }
