@@ -11,6 +11,7 @@ import ./planner
 import ./report
 import ./sample { Sample }
 import ./sign { Sign }
+import ./sound
 import ./timing { MotorLimit, pause_ticks, tick_time }
 
 // Plans and simulates a split-flap sign. FILE has a message on each line, or messages of several
@@ -28,6 +29,7 @@ type Command =
   | plan(file: cli.FileOrDash)             // find a faster order for the cards
   | run(file: cli.FileOrDash, RunOptions)  // print each message's frame, clatter and settling time
   | play(file: cli.FileOrDash)             // watch the sign change in the terminal
+  | sound(file: cli.FileOrDash)            // write the clatter to standard output as a WAV
 
 data RunOptions {
   frames: FrameInterval?,  // also print a frame every N ticks of 50 ms
@@ -104,11 +106,28 @@ fn play(sample: Sample, options: Options) {
   }
 }
 
+fn print_sound(sample: Sample, options: Options) {
+  if Terminal.is_terminal(:output) {
+    fail Failure.bad_usage("send the sound to a file or a player")
+  }
+
+  var sign = build_sign(sample, options), clatter = List<Int>()
+  for message in sample.messages() {
+    clatter.append(sign.show(message, (_, _) => {}).clatter)
+    clatter.grow_by(pause_ticks, 0)
+  }
+
+  sound.write_wav(clatter, piece => print(piece)) catch sound.TooLong(_) {
+    fail Failure.bad_messages("the sound is too long for a WAV file")
+  }
+}
+
 fn execute(options: Options) {
   match options.command {
     :plan(file) => print_plan(read_sample(file, options.drum), options.motors)
     :run(file, run) => print_run(read_sample(file, options.drum), options, run.frames)
     :play(file) => play(read_sample(file, options.drum), options)
+    :sound(file) => print_sound(read_sample(file, options.drum), options)
   }
 }
 

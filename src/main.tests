@@ -101,6 +101,12 @@ test "play needs a terminal that the sign fits" with scenarios {
   })
 }
 
+test "sound isn't written to a terminal" with scenarios {
+  with_tool(() => {
+    expect start_command("sound countdown", has_terminal: true).wait_for_exit(1m) == 2
+  })
+}
+
 test "bad messages exit with 1" with scenarios {
   with_tool(() => {
     expect run_command("plan -", input: "") == refusal(1, "there are no messages")

@@ -22,6 +22,11 @@ printf '33\n22\n11\n' > countdown
 expect_exit 0 "$PROGRAM" plan countdown --drum 123
 expect_text out 'chosen    0.15 s      6  321'
 
+# Each of the three messages has a tick of clatter, and a pause of 24.
+expect_exit 0 "$PROGRAM" sound countdown --drum 123 --slip-rate 0
+expect_text out WAVEfmt
+[ "$(wc -c < out)" -eq $((44 + 3 * 25 * 2400)) ]
+
 expect_exit 2 "$PROGRAM" plan missing
 expect_text err 'no such file or folder'
 
