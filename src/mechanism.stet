@@ -35,6 +35,11 @@ pub fn Mechanism.begin_tick(edit self) {
 
 pub Mechanism is Motors {
   fn pulse(edit self, drum: DrumNumber) -> Bool {
+    // Only the drum that's powered moves, and only forward by one card.
+    claim every number, place in old @places {
+      @places[number] == place or (number == drum and @places[number] == (place + 1) % @card_count)
+    }
+
     @powered.push(drum)
     is_missed = @rng.chance(@slip_rate)
     @missed += Int(is_missed)

@@ -36,6 +36,10 @@ pub fn flaps_between(from: u8, to: u8, size: CardCount) -> Int {
 }
 
 pub fn Order.distance(self, from: Card, to: Card) -> Int {
+  claim if from < @size and to < @size {
+    0 <= result < @size and (@places[from] + result) % @size == @places[to]
+  }
+
   flaps_between(@places[from], @places[to], @size)
 }
 
