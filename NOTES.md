@@ -17,3 +17,21 @@
 4. A message isn't declared complete while a slip that was detected is still uncorrected.
 5. A drum only turns forward, one card at a time.
 6. When no flap is missed, the sign shows exactly my message, in exactly the time that was planned.
+
+## Other rules
+- The sign is as wide as the longest line, counting its spaces, and as tall as the tallest message.
+  Messages start at the top left.
+- An empty line is a blank message, or a blank row if the file has `---` lines. A final `---` adds no
+  message, so it's how to write a single message of several rows.
+- A card holds one Unicode character, after NFC. Capitals and small letters are different cards.
+  Tabs, other control characters and characters with no width are refused.
+- With `--drum`, a message that needs another character is refused. Cards that no message uses stay.
+- A drum holds at most 256 cards and a sign 2^32 drums, so that a drum fits in its few bytes.
+- Of two orders that take the same time, the planner prefers the one that drops fewer flaps.
+- Motors start and stop at no cost. Drums start in reading order, but one that can't wait without
+  delaying the message takes the power of one that can.
+- The controller never gives up on a drum, so a slip rate near 1 makes a long run, and 1 is refused.
+- The same input and options always give the same output. `plan` ignores the simulation's options.
+- `play` and `sound` pause for 1.2 s between messages, which isn't counted in any time.
+- `play` needs a terminal that the sign fits. `sound` refuses to write to a terminal, or more than a
+  WAV file's 4 GiB.

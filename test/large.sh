@@ -1,5 +1,6 @@
 #!/bin/sh
 # Runs large samples through the built program, and checks that the simulation keeps to the plan.
+# It takes about five seconds on an optimized build, and minutes on a development one.
 set -eu
 
 # Prints $1 messages, each with $2 rows of $3 characters.
