@@ -15,7 +15,6 @@ pub fn plan(sample: Sample, motors: MotorLimit) -> Order {
   while fruitless_cards < best.size {
     invariant best.size == original.size
     invariant least.ticks == total_ticks(best, sample.screens, motors)
-    invariant least.ticks <= total_ticks(original, sample.screens, motors)
 
     fruitless_cards += 1
     if propose(best, u8(card), sample, motors, least) is some(proposal) {

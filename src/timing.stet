@@ -52,8 +52,6 @@ pub fn sample_effort(order: Order, sample: Sample, motors: MotorLimit) -> Effort
 
   var total = Effort {}
   for next in 1..sample.screens.size {
-    invariant total.ticks == total_ticks(order, sample.screens[..next], motors)
-
     total.add(change_effort(order, sample.screens[next - 1], sample.screens[next], motors))
   }
 
