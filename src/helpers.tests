@@ -4,6 +4,8 @@ import ./sample { Sample }
 
 pub type Letter = Int where 0 <= it < 6
 pub type Word = [Letter; 5]
+pub type Page = [Word; 5]
+pub type Side = Int where 1 <= it <= 5
 pub type FewMotors = Int where 1 <= it <= 6
 
 pub const small_drum = " ABCDE"
@@ -13,4 +15,15 @@ pub fn spell(word: Word) -> Text { word.map(letter => "{Char(small_drum[letter])
 // This starts with a blank message, so that the sample is never empty.
 pub fn small_sample(words: [Word]) -> Sample {
   Sample.parse("     \n" + words.map(spell).join("\n"), Alphabet.parse(small_drum[1..]))
+}
+
+// Makes a message of each page's top left corner.
+pub fn page_sample(pages: [Page], rows: Side, columns: Side) -> Sample {
+  var text = ""
+  for page in pages {
+    for word in page[..rows] { text.add("{spell(word)[..columns]}\n") }
+    text.add("---\n")
+  }
+
+  Sample.parse(text, Alphabet.parse(small_drum[1..]))
 }

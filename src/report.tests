@@ -1,3 +1,6 @@
+import ./helpers { FewMotors, Page, Side, page_sample, spell }
+import ./mechanism { Faults }
+
 test "a bar's height is its share of the loudest tick possible" {
   expect clatter_bars([8, 4, 1, 0], 8) == "█▄▁_"
   expect clatter_bars([1], 1000) == "▁"
@@ -6,4 +9,51 @@ test "a bar's height is its share of the loudest tick possible" {
 test "a long change is drawn in at most 60 bars" {
   expect clatter_bars(List.filled(60, 2), 2) == "█".repeat(60)
   expect clatter_bars(List.filled(61, 2), 2) == "█".repeat(31)
+}
+
+test "an undetected slip is named by its row and column" {
+  sample = Sample.parse("ABC\nDEF\n---\nABB\nCEF\n")
+  expected = """
+    undetected slip: row 1, column 3 shows 'B' for 'C'
+    undetected slip: row 2, column 1 shows 'C' for 'D'
+
+    """
+  expect wrong_cards(sample, sample.messages()[1], sample.messages()[0]) == expected
+}
+
+// This reads only the report, as a sign maker would.
+test "the slips that are named are just where a settled frame differs from its message" (
+  pages: [Page; 3],
+  rows: Side,
+  columns: Side,
+  motors: FewMotors,
+  seed: Int,
+) {
+  sample = page_sample(pages, rows, columns)
+  var sign = Sign.new(Order.original(6), sample.drum_count, motors, Faults { slip_rate: 0.1, seed })
+  var report = ""
+  simulation(edit sign, sample, none, text => report.add(text))
+
+  paragraphs = report.split_text("\n\n").list()
+  expect paragraphs.size == pages.size + 2
+  var wrong_messages = 0
+  for index, page in pages {
+    lines = paragraphs[1 + index].lines()
+    var slips = List<Text>()
+    for row in 0..rows {
+      for column in 0..columns {
+        shown = lines[2 + row].char_list()[2 + column]
+        wanted = Char(spell(page[row])[column])
+        if shown == wanted { continue }
+        slips.push(
+          "undetected slip: row {row + 1}, column {column + 1} shows '{shown}' for '{wanted}'"
+        )
+      }
+    }
+
+    expect lines.filter(line => line.starts_with("undetected")).join("\n") == slips.join("\n")
+    wrong_messages += Int(slips.size > 0)
+  }
+
+  expect report.contains(" in all, and {wrong_messages} message")
 }
