@@ -29,6 +29,9 @@ pub type Controller {
   claim every number, drum in @drums {
     drum.is_settled() or any queued in @queue { queued == number }
   }
+  // Only a drum that has to turn is queued, and only once.
+  claim every number in @queue { number < @drums.size and not @drums[number].is_settled() }
+  claim @queue.all_distinct(number => number)
 
 pub fn Controller.new(
   drum_count: DrumCount,
@@ -49,6 +52,9 @@ pub fn Controller.aim(edit self, targets: [u8]) {
   @queue.clear()
   @flaps_left = 0
   for number in reverse 0..targets.size {
+    invariant every queued in @queue { queued >= number }
+    invariant @queue.all_distinct(queued => queued)
+
     edit drum = @drums[number]
     drum.aim(targets[number])
     @flaps_left += drum.flaps_left(@card_count)
@@ -66,6 +72,12 @@ pub fn Controller.is_complete(self) -> Bool {
 
 pub fn Controller.tick(edit self) {
   claim Motors.pulse.calls.size <= old @motor_limit
+
+  // No drum is pulsed twice, and none that has arrived is pulsed at all.
+  claim before Motors.pulse(number) { Motors.pulse(number) never called }
+  claim before Motors.pulse(number) {
+    number < old @drums.size and not (old @drums)[number].is_settled()
+  }
 
   // Only a drum's own home sensor can clear a slip that was detected.
   claim @drums.size == old @drums.size
