@@ -24,6 +24,8 @@ pub type Controller {
   // The drums that still have to turn. Those at the end of the list have the power.
   queue: List<DrumNumber> = [],
   flaps_left: Int = 0,  // The total for all drums.
+  // The drums that were pulsed in the last tick. This lets proofs relate them to the hardware.
+  pub readonly pulsed: ProofOnly<List<DrumNumber>> = proof_only([]),
 }
   // No drum is forgotten.
   claim every number, drum in @drums {
@@ -92,8 +94,12 @@ pub fn Controller.tick(edit self) {
   // No drum is urgent while the end is over a turn away, so most ticks don't look at those waiting.
   if waiting > 0 and @flaps_left <= @card_count * @motor_limit { @power_urgent_drums(waiting) }
 
+  @pulsed = proof_only([])
   for slot in reverse waiting..@queue.size {
+    invariant every later in 0..slot { not @pulsed.has(@queue[later]) }
+
     number = @queue[slot]
+    @pulsed = proof_only(@pulsed + [number])
     edit drum = @drums[number]
     earlier = drum
     drum.count_pulse(Motors.pulse(number), @card_count)

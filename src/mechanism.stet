@@ -11,7 +11,7 @@ pub type SlipRate = F64 where 0.0 <= it < 1.0, "must be at least 0, and below 1"
 pub data Faults { slip_rate: SlipRate = 0.0, seed: Int = 1 }
 
 pub type Mechanism {
-  card_count: CardCount,
+  pub readonly card_count: CardCount,
   slip_rate: SlipRate,
   rng: random.Rng,
   pub readonly places: List<u8>,                // Where each drum really is, counted from home.

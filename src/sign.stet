@@ -10,6 +10,11 @@ pub type Sign {
   pub readonly controller: Controller,
   pub readonly mechanism: Mechanism,
 }
+  claim @controller.card_count == @order.size and @mechanism.card_count == @order.size
+  claim @controller.drums.size == @mechanism.places.size <= 1 << 32
+  // The mechanism never has more motors running than the limit.
+  claim @mechanism.powered.size <= @controller.motor_limit
+  claim every method { @controller.motor_limit == old @controller.motor_limit }
 
 // What happened between a message's arrival and its being declared complete.
 pub data Change {
@@ -33,7 +38,13 @@ pub fn Sign.new(order: Order, drum_count: DrumCount, motors: MotorLimit, faults:
 
 // Runs until the message is complete. After each tick, `watch` gets the sign and the ticks so far.
 pub fn Sign.show<E>(edit self, message: [Card], watch: fn(Sign, Int) fails E) -> Change fails E {
-  claim @controller.motor_limit == old @controller.motor_limit
+  // The limit holds in every tick of the change, and no pulse is sent outside those ticks.
+  claim if succeeds {
+    result.peak_motors <= @controller.motor_limit
+      and (every flaps in result.clatter { 0 <= flaps <= result.peak_motors })
+      and Mechanism.pulse.calls.size == result.clatter.sum() + result.missed_flaps
+  }
+
   claim if succeeds {
     every number, drum in @controller.drums {
       not drum.is_seeking and drum.counted == @order.distance(blank, message[number])
@@ -44,9 +55,7 @@ pub fn Sign.show<E>(edit self, message: [Card], watch: fn(Sign, Int) fails E) ->
   slips_before = @controller.slips_detected
   @controller.aim(message.map(card => u8(@order.distance(blank, card))))
   while not @controller.is_complete() {
-    @mechanism.begin_tick()
-    with Motors = edit @mechanism { @controller.tick() }
-
+    @tick()
     change.clatter.push(@mechanism.powered.size - @mechanism.missed)
     change.peak_motors = max(change.peak_motors, @mechanism.powered.size)
     change.missed_flaps += @mechanism.missed
@@ -54,6 +63,27 @@ pub fn Sign.show<E>(edit self, message: [Card], watch: fn(Sign, Int) fails E) ->
   }
 
   Change { ..change, slips_corrected: @controller.slips_detected - slips_before }
+}
+
+fn Sign.tick(edit self) {
+  claim @mechanism.powered == @controller.pulsed
+  claim every number, place in old @mechanism.places {
+    if not @mechanism.powered.has(u32(number)) { @mechanism.places[number] == place }
+  }
+
+  claim 0 <= @mechanism.missed <= @mechanism.powered.size
+  claim Mechanism.pulse.calls.size == @mechanism.powered.size
+
+  // Each drum stays where it is, or is powered and turns forward by one card.
+  claim @mechanism.places.size == old @mechanism.places.size
+  claim every number, place in old @mechanism.places {
+    @mechanism.places[number] == place
+      or (@mechanism.powered.has(u32(number))
+        and @mechanism.places[number] == (place + 1) % @order.size)
+  }
+
+  @mechanism.begin_tick()
+  with Motors = edit @mechanism { @controller.tick() }
 }
 
 // Returns the cards that a passer-by sees, which may not be the ones that the controller expects.
