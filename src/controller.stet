@@ -34,6 +34,7 @@ pub type Controller {
   // Only a drum that has to turn is queued, and only once.
   claim every number in @queue { number < @drums.size and not @drums[number].is_settled() }
   claim @queue.all_distinct(number => number)
+  claim @drums.size <= 1 << 32
 
 pub fn Controller.new(
   drum_count: DrumCount,
@@ -89,6 +90,12 @@ pub fn Controller.tick(edit self) {
     }
   }
 
+  claim every number, drum in old @drums {
+    if drum.is_seeking and not @drums[number].is_seeking { @drums[number].counted == 0 }
+  }
+
+  claim every number, drum in old @drums { @pulsed.has(u32(number)) or @drums[number] == drum }
+
   waiting = max(@queue.size - @motor_limit, 0)
 
   // No drum is urgent while the end is over a turn away, so most ticks don't look at those waiting.
@@ -97,6 +104,10 @@ pub fn Controller.tick(edit self) {
   @pulsed = proof_only([])
   for slot in reverse waiting..@queue.size {
     invariant every later in 0..slot { not @pulsed.has(@queue[later]) }
+    invariant every other, was in old @drums { @pulsed.has(u32(other)) or @drums[other] == was }
+    invariant every other, was in old @drums {
+      if was.is_seeking and not @drums[other].is_seeking { @drums[other].counted == 0 }
+    }
 
     number = @queue[slot]
     @pulsed = proof_only(@pulsed + [number])
@@ -112,6 +123,8 @@ pub fn Controller.tick(edit self) {
 // A drum is urgent if it needs every tick that's left. There's always enough power for those, since
 // the ticks that are left allow for every flap.
 fn Controller.power_urgent_drums(edit self, waiting: Int) {
+  claim identical(self, Controller { ..old self, queue: @queue }) and @queue.size == old @queue.size
+
   var longest = 0
   for slot in 0..@queue.size { longest = max(longest, @flaps_left_at(slot)) }
   ticks_left = fewest_ticks(longest, @flaps_left, @motor_limit)

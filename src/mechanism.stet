@@ -1,7 +1,6 @@
 // The simulated hardware: drums that sometimes miss a flap, and their home sensors.
 import random
 import ./controller { DrumNumber, Motors }
-import ./drum { Drum }
 import ./order { CardCount }
 import ./sample { DrumCount }
 
@@ -12,12 +11,15 @@ pub data Faults { slip_rate: SlipRate = 0.0, seed: Int = 1 }
 
 pub type Mechanism {
   pub readonly card_count: CardCount,
-  slip_rate: SlipRate,
+  pub readonly slip_rate: SlipRate,
   rng: random.Rng,
   pub readonly places: List<u8>,                // Where each drum really is, counted from home.
   pub readonly powered: List<DrumNumber> = [],  // The drums that were pulsed in this tick.
   pub readonly missed: Int = 0,                 // How many of those dropped no flap.
+  // Whether each drum has missed a flap since its home card last fell.
+  pub readonly has_slipped: ProofOnly<List<Bool>>,
 }
+  claim @has_slipped.size == @places.size
 
 pub fn Mechanism.new(drum_count: DrumCount, card_count: CardCount, faults: Faults) -> Mechanism {
   Mechanism {
@@ -25,6 +27,7 @@ pub fn Mechanism.new(drum_count: DrumCount, card_count: CardCount, faults: Fault
     slip_rate: faults.slip_rate,
     rng: random.new(faults.seed),
     places: List.filled(drum_count, u8(0)),
+    has_slipped: proof_only(range_list(0, drum_count).map(_ => false)),
   }
 }
 
@@ -40,10 +43,25 @@ pub Mechanism is Motors {
       @places[number] == place or (number == drum and @places[number] == (place + 1) % @card_count)
     }
 
+    // A drum has slipped from when a pulse fails to move it until its sensor next fires.
+    claim if @card_count > 1 {
+      @has_slipped == (old @has_slipped).with_item_at(
+        drum,
+        @places[drum] == (old @places)[drum] or ((old @has_slipped)[drum] and not result),
+      )
+    }
+
+    // Nothing is missed unless faults were asked for.
+    claim if @slip_rate == 0.0 { @missed == old @missed }
+
     @powered.push(drum)
     is_missed = @rng.chance(@slip_rate)
     @missed += Int(is_missed)
-    turn(edit @places[drum], is_missed, @card_count)
+    saw_home = turn(edit @places[drum], is_missed, @card_count)
+    @has_slipped = proof_only(
+      @has_slipped.with_item_at(drum, is_missed or (@has_slipped[drum] and not saw_home))
+    )
+    saw_home
   }
 }
 
@@ -56,23 +74,4 @@ fn turn(edit place: u8, is_missed: Bool, size: CardCount) -> Bool {
   if is_missed { return false }
   place = if place == size - 1 { 0 } else { place + 1 }
   place == 0
-}
-
-// This ties the controller's count to where the drum really is, across any one pulse. It's only
-// here to be proved.
-pub fn count_follows_drum(edit drum: Drum, edit place: u8, is_missed: Bool, size: CardCount) {
-  require place <= drum.counted < size
-
-  // A drum is never ahead of its count, so this holds for the next pulse too.
-  claim place <= drum.counted < size
-
-  // A drum stops seeking only when its count is right again.
-  claim if old drum.is_seeking and not drum.is_seeking { drum.counted == place }
-
-  // Only a missed flap can make the count wrong, or raise an alarm.
-  claim if old drum.counted == old place and not old drum.is_seeking and not is_missed {
-    drum.counted == place and not drum.is_seeking
-  }
-
-  drum.count_pulse(turn(edit place, is_missed, size), size)
 }

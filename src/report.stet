@@ -30,6 +30,8 @@ pub fn comparison(sample: Sample, chosen: Order, motors: MotorLimit) -> Text {
 // Shows each message on the sign, and writes what happened as it goes.
 pub fn simulation<E>(edit sign: Sign, sample: Sample, ticks_per_frame: Int?, write: fn(Str) fails E)
     fails E {
+  proved require sign.order.size == sample.alphabet.size()
+
   write(heading(sample, sign.controller.motor_limit))
   write("cards after the blank: {cards(sample, sign.order)}\n")
   var total_ticks = 0, wrong_messages = 0

@@ -14,7 +14,18 @@ pub type Sign {
   claim @controller.drums.size == @mechanism.places.size <= 1 << 32
   // The mechanism never has more motors running than the limit.
   claim @mechanism.powered.size <= @controller.motor_limit
-  claim every method { @controller.motor_limit == old @controller.motor_limit }
+  // No drum is ahead of its count, and only a missed flap makes a count wrong or raises an alarm.
+  claim every number, drum in @controller.drums {
+    @mechanism.places[number] <= drum.counted < @order.size
+      and @mechanism.has_slipped[number]
+        == (drum.is_seeking or @mechanism.places[number] != drum.counted)
+  }
+  // A sign keeps the cards, the power and the faults that it was built with.
+  claim every method {
+    @order == old @order
+      and @controller.motor_limit == old @controller.motor_limit
+      and identical(@mechanism.slip_rate, old @mechanism.slip_rate)
+  }
 
 // What happened between a message's arrival and its being declared complete.
 pub data Change {
@@ -27,7 +38,9 @@ pub data Change {
 pub fn Change.ticks(self) -> Int { @clatter.size }
 
 pub fn Sign.new(order: Order, drum_count: DrumCount, motors: MotorLimit, faults: Faults) -> Sign {
-  claim result.controller.motor_limit == motors
+  claim result.order == order and result.controller.motor_limit == motors
+  claim result.mechanism.slip_rate == faults.slip_rate
+  claim result.is_in_step() and every card in result.showing() { card == blank }
 
   Sign {
     order,
@@ -38,6 +51,8 @@ pub fn Sign.new(order: Order, drum_count: DrumCount, motors: MotorLimit, faults:
 
 // Runs until the message is complete. After each tick, `watch` gets the sign and the ticks so far.
 pub fn Sign.show<E>(edit self, message: [Card], watch: fn(Sign, Int) fails E) -> Change fails E {
+  proved require every card in message { card < @order.size }
+
   // The limit holds in every tick of the change, and no pulse is sent outside those ticks.
   claim if succeeds {
     result.peak_motors <= @controller.motor_limit
@@ -50,6 +65,20 @@ pub fn Sign.show<E>(edit self, message: [Card], watch: fn(Sign, Int) fails E) ->
       not drum.is_seeking and drum.counted == @order.distance(blank, message[number])
     }
   }
+
+  // A drum shows its card, unless it has missed a flap since its home card last fell.
+  claim if succeeds {
+    every number, card in message {
+      (@showing()[number] == card) == not @mechanism.has_slipped[number]
+    }
+  }
+
+  // If no flap is missed, the sign shows exactly the message.
+  claim if succeeds and old @is_in_step() and result.missed_flaps == 0 {
+    @is_in_step() and @showing() == message
+  }
+
+  claim if succeeds and @mechanism.slip_rate == 0.0 { result.missed_flaps == 0 }
 
   var change = Change {}
   slips_before = @controller.slips_detected
@@ -82,13 +111,29 @@ fn Sign.tick(edit self) {
         and @mechanism.places[number] == (place + 1) % @order.size)
   }
 
+  // A drum stops seeking only when it's really at home.
+  claim every number, drum in old @controller.drums {
+    if drum.is_seeking and not @controller.drums[number].is_seeking {
+      @mechanism.places[number] == 0 and not @mechanism.has_slipped[number]
+    }
+  }
+
+  claim if old @is_in_step() and @mechanism.missed == 0 { @is_in_step() }
+  claim if @mechanism.slip_rate == 0.0 { @mechanism.missed == 0 }
+
   @mechanism.begin_tick()
   with Motors = edit @mechanism { @controller.tick() }
+  prove every number, drum in @controller.drums { @mechanism.places[number] <= drum.counted }
 }
 
 // Returns the cards that a passer-by sees, which may not be the ones that the controller expects.
 pub fn Sign.showing(self) -> List<Card> {
   @mechanism.places.map(place => @order.card_after(blank, place))
+}
+
+// Every drum is where the controller thinks that it is.
+pub spec fn Sign.is_in_step(self) -> Bool {
+  every has_slipped in @mechanism.has_slipped { not has_slipped }
 }
 
 pub fn Sign.most_motors(self) -> Int { min(@controller.motor_limit, @controller.drums.size) }
