@@ -6,7 +6,8 @@
 import ./drum { Drum }
 import ./order { CardCount }
 import ./sample { DrumCount }
-import ./timing { MotorLimit, fewest_ticks }
+import ./schedule { wastes_nothing }
+import ./timing { MotorLimit, change_ticks, fewest_ticks, largest }
 
 pub type DrumNumber = u32
 
@@ -35,6 +36,13 @@ pub type Controller {
   claim every number in @queue { number < @drums.size and not @drums[number].is_settled() }
   claim @queue.all_distinct(number => number)
   claim @drums.size <= 1 << 32
+  claim every drum in @drums { drum.counted < @card_count and drum.target < @card_count }
+  claim @flaps_left == flaps_needed(@drums, @card_count).sum()
+
+// How many flaps each drum still needs, as far as the controller knows.
+pub spec fn flaps_needed(drums: [Drum], card_count: CardCount) -> [Int] {
+  drums.map(drum => drum.flaps_left(card_count))
+}
 
 pub fn Controller.new(
   drum_count: DrumCount,
@@ -47,6 +55,7 @@ pub fn Controller.new(
 // Starts a change. Each target is a place, counted from home.
 pub fn Controller.aim(edit self, targets: [u8]) {
   require targets.size == @drums.size
+  proved require every target in targets { target < @card_count }
   claim @drums.size == targets.size
   claim every number, drum in @drums {
     drum.target == targets[number] and drum.is_seeking == (old @drums)[number].is_seeking
@@ -96,13 +105,24 @@ pub fn Controller.tick(edit self) {
 
   claim every number, drum in old @drums { @pulsed.has(u32(number)) or @drums[number] == drum }
 
+  spec left = flaps_needed(old @drums, old @card_count)
+  claim wastes_nothing(left, @pulsed, @motor_limit)
+  claim (@pulsed.size == 0) == old @is_complete()
+
   waiting = max(@queue.size - @motor_limit, 0)
 
   // No drum is urgent while the end is over a turn away, so most ticks don't look at those waiting.
   if waiting > 0 and @flaps_left <= @card_count * @motor_limit { @power_urgent_drums(waiting) }
 
+  prove every slot in 0..waiting { left[@queue[slot]] < change_ticks(left, @motor_limit) }
+  spec lined_up = @queue
   @pulsed = proof_only([])
   for slot in reverse waiting..@queue.size {
+    invariant slot <= @queue.size and every later in 0..slot { @queue[later] == lined_up[later] }
+    invariant @pulsed.size == lined_up.size - slot
+    invariant every at, pulsed in @pulsed { pulsed == lined_up[lined_up.size - 1 - at] }
+    invariant every done in slot..lined_up.size { @pulsed.has(lined_up[done]) }
+    invariant @flaps_left == flaps_needed(@drums, @card_count).sum()
     invariant every later in 0..slot { not @pulsed.has(@queue[later]) }
     invariant every other, was in old @drums { @pulsed.has(u32(other)) or @drums[other] == was }
     invariant every other, was in old @drums {
@@ -123,14 +143,29 @@ pub fn Controller.tick(edit self) {
 // A drum is urgent if it needs every tick that's left. There's always enough power for those, since
 // the ticks that are left allow for every flap.
 fn Controller.power_urgent_drums(edit self, waiting: Int) {
+  proved require waiting == @queue.size - @motor_limit and waiting > 0
   claim identical(self, Controller { ..old self, queue: @queue }) and @queue.size == old @queue.size
 
+  spec left = flaps_needed(old @drums, old @card_count)
+  claim every slot in 0..waiting { left[@queue[slot]] < change_ticks(left, @motor_limit) }
+
   var longest = 0
-  for slot in 0..@queue.size { longest = max(longest, @flaps_left_at(slot)) }
+  for slot in 0..@queue.size {
+    invariant 0 <= longest <= largest(left)
+    invariant every seen in 0..slot { left[@queue[seen]] <= longest }
+
+    longest = max(longest, @flaps_left_at(slot))
+  }
+
+  prove every flaps in left { flaps <= longest }
   ticks_left = fewest_ticks(longest, @flaps_left, @motor_limit)
+  prove ticks_left == change_ticks(left, @motor_limit)
 
   var powered = waiting
   for slot in 0..waiting {
+    invariant powered >= waiting
+    invariant every seen in 0..slot { left[@queue[seen]] < ticks_left }
+
     if @flaps_left_at(slot) < ticks_left { continue }
     while @flaps_left_at(powered) == ticks_left { powered += 1 }
     @queue.swap(slot, powered)

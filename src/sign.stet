@@ -1,9 +1,10 @@
 // A whole simulated sign: the controller wired to the mechanism, and watched from outside.
-import ./controller { Controller, Motors }
+import ./controller { Controller, Motors, flaps_needed }
 import ./mechanism { Faults, Mechanism }
 import ./order { Card, Order, blank }
 import ./sample { DrumCount }
-import ./timing { MotorLimit }
+import ./schedule { saves_one_tick, wastes_nothing }
+import ./timing { MotorLimit, change_ticks, journeys }
 
 pub type Sign {
   pub readonly order: Order,
@@ -73,9 +74,11 @@ pub fn Sign.show<E>(edit self, message: [Card], watch: fn(Sign, Int) fails E) ->
     }
   }
 
-  // If no flap is missed, the sign shows exactly the message.
+  // If no flap is missed, the sign shows exactly the message, in exactly the planned time.
+  spec distances = journeys(old @order, old @showing(), message)
+  spec planned = change_ticks(distances, old @controller.motor_limit)
   claim if succeeds and old @is_in_step() and result.missed_flaps == 0 {
-    @is_in_step() and @showing() == message
+    @is_in_step() and @showing() == message and result.ticks() == planned
   }
 
   claim if succeeds and @mechanism.slip_rate == 0.0 { result.missed_flaps == 0 }
@@ -83,18 +86,32 @@ pub fn Sign.show<E>(edit self, message: [Card], watch: fn(Sign, Int) fails E) ->
   var change = Change {}
   slips_before = @controller.slips_detected
   @controller.aim(message.map(card => u8(@order.distance(blank, card))))
+  prove if old @is_in_step() { @flaps_needed() == distances }
   while not @controller.is_complete() {
+    invariant change.missed_flaps >= 0
+    invariant if old @is_in_step() and change.missed_flaps == 0 {
+      @is_in_step() and change.ticks() + @ticks_left() == planned
+    }
+
+    spec needed = @flaps_needed()
     @tick()
+    proof if old @is_in_step() and change.missed_flaps == 0 and @mechanism.missed == 0 {
+      saves_one_tick(needed, @flaps_needed(), @mechanism.powered, @controller.motor_limit)
+    }
+
     change.clatter.push(@mechanism.powered.size - @mechanism.missed)
     change.peak_motors = max(change.peak_motors, @mechanism.powered.size)
     change.missed_flaps += @mechanism.missed
     watch(self, change.ticks())
   }
 
+  prove every flaps in @flaps_needed() { flaps == 0 }
+  prove @ticks_left() == 0
   Change { ..change, slips_corrected: @controller.slips_detected - slips_before }
 }
 
 fn Sign.tick(edit self) {
+  proved require not @controller.is_complete()
   claim @mechanism.powered == @controller.pulsed
   claim every number, place in old @mechanism.places {
     if not @mechanism.powered.has(u32(number)) { @mechanism.places[number] == place }
@@ -119,6 +136,15 @@ fn Sign.tick(edit self) {
   }
 
   claim if old @is_in_step() and @mechanism.missed == 0 { @is_in_step() }
+  claim if old @is_in_step() and @mechanism.missed == 0 {
+    every number, drum in old @controller.drums {
+      @controller.drums[number].flaps_left(@order.size)
+        == drum.flaps_left(@order.size) - if @mechanism.powered.has(u32(number)) { 1 } else { 0 }
+    }
+  }
+
+  claim @mechanism.powered.size > 0
+  claim wastes_nothing(old @flaps_needed(), @mechanism.powered, @controller.motor_limit)
   claim if @mechanism.slip_rate == 0.0 { @mechanism.missed == 0 }
 
   @mechanism.begin_tick()
@@ -135,5 +161,9 @@ pub fn Sign.showing(self) -> List<Card> {
 pub spec fn Sign.is_in_step(self) -> Bool {
   every has_slipped in @mechanism.has_slipped { not has_slipped }
 }
+
+spec fn Sign.flaps_needed(self) -> [Int] { flaps_needed(@controller.drums, @order.size) }
+
+spec fn Sign.ticks_left(self) -> Int { change_ticks(@flaps_needed(), @controller.motor_limit) }
 
 pub fn Sign.most_motors(self) -> Int { min(@controller.motor_limit, @controller.drums.size) }

@@ -65,16 +65,19 @@ pub spec fn total_ticks(order: Order, screens: [List<Card>], motors: MotorLimit)
     + change_ticks(journeys(order, screens[last - 1], screens[last]), motors)
 }
 
-spec fn change_ticks(distances: [Int], motors: MotorLimit) -> Int {
+pub spec fn change_ticks(distances: [Int], motors: MotorLimit) -> Int {
   max(largest(distances), distances.sum().ceil_div(motors))
 }
 
 // How far each drum has to turn.
-spec fn journeys(order: Order, from: [Card], to: [Card]) -> [Int] {
+pub spec fn journeys(order: Order, from: [Card], to: [Card]) -> [Int] {
   range_list(0, min(from.size, to.size)).map(drum => order.distance(from[drum], to[drum]))
 }
 
-spec fn largest(distances: [Int]) -> Int {
+pub spec fn largest(distances: [Int]) -> Int {
+  claim result >= 0 and every distance in distances { distance <= result }
+  claim result == 0 or any distance in distances { distance == result }
+
   last = distances.last() else return 0
   max(largest(distances[..distances.size - 1]), last)
 }
