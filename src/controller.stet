@@ -6,7 +6,7 @@
 import ./drum { Drum }
 import ./order { CardCount }
 import ./sample { DrumCount }
-import ./schedule { wastes_nothing }
+import ./schedule { total_is_at_least, wastes_nothing }
 import ./timing { MotorLimit, change_ticks, fewest_ticks, largest }
 
 pub type DrumNumber = u32
@@ -144,6 +144,7 @@ pub fn Controller.tick(edit self) {
 // the ticks that are left allow for every flap.
 fn Controller.power_urgent_drums(edit self, waiting: Int) {
   proved require waiting == @queue.size - @motor_limit and waiting > 0
+  claim never panics
   claim identical(self, Controller { ..old self, queue: @queue }) and @queue.size == old @queue.size
 
   spec left = flaps_needed(old @drums, old @card_count)
@@ -163,11 +164,19 @@ fn Controller.power_urgent_drums(edit self, waiting: Int) {
 
   var powered = waiting
   for slot in 0..waiting {
-    invariant powered >= waiting
+    invariant waiting <= powered < @queue.size
+    invariant every taken in waiting..powered { left[@queue[taken]] == ticks_left }
     invariant every seen in 0..slot { left[@queue[seen]] < ticks_left }
 
     if @flaps_left_at(slot) < ticks_left { continue }
-    while @flaps_left_at(powered) == ticks_left { powered += 1 }
+    while @flaps_left_at(powered) == ticks_left {
+      invariant waiting <= powered < @queue.size
+      invariant every taken in waiting..powered { left[@queue[taken]] == ticks_left }
+
+      proof total_is_at_least(left, @queue[waiting..=powered] + [@queue[slot]], ticks_left)
+      powered += 1
+    }
+
     @queue.swap(slot, powered)
   }
 }

@@ -63,3 +63,15 @@ proof fn total_is_at_most(left: [Int], turning: [u32], most: Int) {
     total_is_at_most(left.with_item_at(last, 0), turning[..turning.size - 1], most)
   }
 }
+
+pub proof fn total_is_at_least(left: [Int], drums: [u32], least: Int) {
+  require every flaps in left { flaps >= 0 }
+  require drums.all_distinct(drum => drum)
+  require every drum in drums { drum < left.size and left[drum] >= least }
+  decreases drums.size
+  claim left.sum() >= drums.size * least
+
+  if drums.last() is some(last) {
+    total_is_at_least(left.with_item_at(last, 0), drums[..drums.size - 1], least)
+  }
+}

@@ -81,18 +81,24 @@ pub fn Sign.show<E>(edit self, message: [Card], watch: fn(Sign, Int) fails E) ->
     @is_in_step() and @showing() == message and result.ticks() == planned
   }
 
+  // With no faults, no flap is missed, and the change can't go on forever.
   claim if succeeds and @mechanism.slip_rate == 0.0 { result.missed_flaps == 0 }
+  claim before Sign.tick {
+    if old @is_in_step() and old @mechanism.slip_rate == 0.0 { Sign.tick.calls.size < planned }
+  }
 
   var change = Change {}
   slips_before = @controller.slips_detected
   @controller.aim(message.map(card => u8(@order.distance(blank, card))))
   prove if old @is_in_step() { @flaps_needed() == distances }
   while not @controller.is_complete() {
-    invariant change.missed_flaps >= 0
+    invariant change.missed_flaps >= 0 and Sign.tick.calls.size == change.ticks()
+    invariant if old @mechanism.slip_rate == 0.0 { change.missed_flaps == 0 }
     invariant if old @is_in_step() and change.missed_flaps == 0 {
       @is_in_step() and change.ticks() + @ticks_left() == planned
     }
 
+    prove @ticks_left() > 0
     spec needed = @flaps_needed()
     @tick()
     proof if old @is_in_step() and change.missed_flaps == 0 and @mechanism.missed == 0 {
