@@ -12,7 +12,7 @@ import ./report
 import ./sample { Sample }
 import ./sign { Sign }
 import ./sound
-import ./timing { MotorLimit, pause_ticks, tick_time }
+import ./timing { MotorLimit, pause_ticks, tick_time, total_ticks }
 
 // Plans and simulates a split-flap sign. FILE has a message on each line, or messages of several
 // rows with a line of --- between them. Use - for standard input.
@@ -43,6 +43,29 @@ Options is cli.Cli {
 
 RunOptions is cli.Cli
 
+// Whichever command shows a message, its sign has the order and the power that were asked for.
+claim before Sign.show(sign, _, _) {
+  any cli.read<Options>(_, _, _, _, _) returned options {
+    any read_sample returned sample { is_built_for(sign, sample, options) }
+  }
+}
+
+// The order that `plan` prints is the one that those signs have.
+claim before report.comparison(sample, chosen, motors) {
+  any cli.read<Options>(_, _, _, _, _) returned options {
+    motors == options.motors and chosen == planner.plan(sample, motors)
+  }
+}
+
+spec fn is_built_for(sign: Sign, sample: Sample, options: Options) -> Bool {
+  original = Order.original(sample.alphabet.size())
+  sign.order == (if options.keep_order { original } else { planner.plan(sample, options.motors) })
+    and sign.order.size == original.size
+    and sign.controller.motor_limit == options.motors
+    and total_ticks(sign.order, sample.screens, options.motors)
+      <= total_ticks(original, sample.screens, options.motors)
+}
+
 // Each of these holds the message for the user.
 type Failure = bad_messages(Text) | bad_usage(Text) | read_failed(Text) | write_failed(Text)
 
@@ -68,7 +91,7 @@ fn print_plan(sample: Sample, motors: MotorLimit) {
 }
 
 fn build_sign(sample: Sample, options: Options) -> Sign {
-  claim result.controller.motor_limit == options.motors
+  claim is_built_for(result, sample, options)
 
   order = if options.keep_order {
     Order.original(sample.alphabet.size())
