@@ -1,3 +1,5 @@
+import ./helpers { Letter, small_drum }
+
 fn spelled(text: Str) -> List<Text> {
   sample = Sample.parse(text)
   sample.messages().map(cards => sample.alphabet.spell(cards))
@@ -40,4 +42,30 @@ test "any line that's accepted is spelled back as it was written" (line: Text) {
   }
 
   expect actual == [expected]
+}
+
+// The claims allow any refusal, and a sign that's larger than it needs to be.
+test "ragged messages are accepted, on the smallest sign that fits them" (
+  messages: List<List<List<Letter>>>,
+) {
+  var text = "", rows = 0, columns = 0
+  for message in messages {
+    rows = max(rows, message.size)
+    for row in message {
+      columns = max(columns, row.size)
+      for letter in row { text.push_char(Char(small_drum[letter])) }
+      text.add("\n")
+    }
+
+    text.add("---\n")
+  }
+
+  if columns == 0 {
+    expect Sample.parse(text) fails :empty
+    return
+  }
+
+  sample = Sample.parse(text)
+  expect (sample.messages().size, sample.rows(), sample.columns) == (messages.size, rows, columns)
+  expect sample.drum_count == rows * columns
 }
