@@ -43,7 +43,7 @@ Options is cli.Cli {
 
 RunOptions is cli.Cli
 
-// Whichever command shows a message, its sign has the order and the power that were asked for.
+// Whichever command shows a message, its sign has the order, power and faults that were asked for.
 claim before Sign.show(sign, _, _) {
   any cli.read<Options>(_, _, _, _, _) returned options {
     any read_sample returned sample { is_built_for(sign, sample, options) }
@@ -62,6 +62,7 @@ spec fn is_built_for(sign: Sign, sample: Sample, options: Options) -> Bool {
   sign.order == (if options.keep_order { original } else { planner.plan(sample, options.motors) })
     and sign.order.size == original.size
     and sign.controller.motor_limit == options.motors
+    and sign.mechanism.slip_rate == options.slip_rate
     and total_ticks(sign.order, sample.screens, options.motors)
       <= total_ticks(original, sample.screens, options.motors)
 }

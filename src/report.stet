@@ -5,7 +5,7 @@ import ./frame
 import ./order { Card, Order }
 import ./sample { Sample }
 import ./sign { Change, Sign }
-import ./timing { MotorLimit, sample_effort, tick_time }
+import ./timing { MotorLimit, sample_effort, tick_time, total_ticks }
 
 const bars: [Char; 9] = ['_', '▁', '▂', '▃', '▄', '▅', '▆', '▇', '█']
 const max_bars = 60
@@ -31,11 +31,29 @@ pub fn comparison(sample: Sample, chosen: Order, motors: MotorLimit) -> Text {
 pub fn simulation<E>(edit sign: Sign, sample: Sample, ticks_per_frame: Int?, write: fn(Str) fails E)
     fails E {
   proved require sign.order.size == sample.alphabet.size()
+  proved require sign.is_in_step() and sign.showing() == sample.screens[0]
+
+  // With no faults, the run takes the time that was planned for the sample, and no card is wrong.
+  spec is_faultless = old sign.mechanism.slip_rate == 0.0
+  spec order = old sign.order
+  spec motors = old sign.controller.motor_limit
+  claim before summary(ticks, wrong) {
+    if is_faultless {
+      ticks == total_ticks(order, sample.screens, motors) and wrong == 0
+    }
+  }
 
   write(heading(sample, sign.controller.motor_limit))
   write("cards after the blank: {cards(sample, sign.order)}\n")
-  var total_ticks = 0, wrong_messages = 0
+  var elapsed = 0, wrong_messages = 0
   for index, message in sample.messages() {
+    invariant if is_faultless {
+      sign.is_in_step()
+        and sign.showing() == sample.screens[index]
+        and wrong_messages == 0
+        and elapsed == total_ticks(order, sample.screens[..=index], motors)
+    }
+
     change = sign.show(message, (turning, ticks) => {
       if ticks_per_frame is some(interval) and ticks % interval == 0 {
         write("\nmessage {index + 1} at {seconds(ticks)}\n{frame.with_motors(turning, sample)}")
@@ -46,12 +64,16 @@ pub fn simulation<E>(edit sign: Sign, sample: Sample, ticks_per_frame: Int?, wri
     write(frame.still(sign, sample))
     write(activity(change, sign.most_motors()))
     write(wrong_cards(sample, sign.showing(), message))
-    total_ticks += change.ticks()
+    elapsed += change.ticks()
     wrong_messages += Int(sign.showing() != message)
   }
 
+  write(summary(elapsed, wrong_messages))
+}
+
+fn summary(ticks: Int, wrong_messages: Int) -> Text {
   wrong = wrong_messages.with_noun("message", "messages")
-  write("\n{seconds(total_ticks)} in all, and {wrong} with a wrong card\n")
+  "\n{seconds(ticks)} in all, and {wrong} with a wrong card\n"
 }
 
 fn activity(change: Change, most_motors: Int) -> Text {
