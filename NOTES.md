@@ -26,6 +26,8 @@
 - A card holds one Unicode character, after NFC. Capitals and small letters are different cards.
   Tabs, other control characters and characters with no width are refused.
 - With `--drum`, a message that needs another character is refused. Cards that no message uses stay.
+- A printed order can be pasted after `--drum=`. If NFC would merge two of its cards, they're all
+  printed with an invisible U+034F between them, which `--drum` skips.
 - A drum holds at most 256 cards and a sign 2^32 drums, so that a drum fits in its few bytes.
 - Of two orders that take the same time, the planner prefers the one that drops fewer flaps.
 - Motors start and stop at no cost. Drums start in reading order, but one that can't wait without

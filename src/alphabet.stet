@@ -2,6 +2,9 @@
 import unicode
 import ./order { Card, CardCount, blank, max_cards }
 
+// This invisible character keeps NFC from merging two cards in a list, such as two vowel signs.
+const divider = '\u{34f}'
+
 pub type Alphabet { pub readonly characters: List<Char> }
   claim 1 <= @characters.size <= max_cards and @characters[blank] == ' '
   // No character is on two cards.
@@ -23,8 +26,16 @@ pub fn BadCharacter.message(self) -> Text {
 
 // Makes the alphabet of a drum that has the blank card, and then these.
 pub fn Alphabet.parse(after_blank: Str) -> Alphabet {
+  spec written = unicode.nfc(after_blank).char_list()
+  claim if succeeds {
+    result.characters == [' '] + written.filter(character => character != divider)
+  }
+
   var alphabet = Alphabet { characters: [' '] }
-  for character in unicode.nfc(after_blank).chars { _ = alphabet.add(character) }
+  for character in unicode.nfc(after_blank).char_list() {
+    if character != divider { _ = alphabet.add(character) }
+  }
+
   alphabet
 }
 
@@ -62,6 +73,13 @@ pub fn Alphabet.spell(self, cards: [Card]) -> Text {
   var text = ""
   for card in cards { text.push_char(@characters[card]) }
   text
+}
+
+// Spells the cards so that `parse` reads back the same ones.
+pub fn Alphabet.list(self, cards: [Card]) -> Text {
+  text = @spell(cards)
+  if unicode.nfc(text) == text { return text }
+  cards.map(card => @spell([card])).join("{divider}")
 }
 
 fn fits_a_card(character: Char) -> Bool {

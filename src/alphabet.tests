@@ -27,3 +27,15 @@ test "a drum holds 256 cards" {
   expect Alphabet.parse(characters).size() == 256
   expect Alphabet.parse("{characters}A") fails :no_room('A')
 }
+
+test "a list of cards reads back as the same cards, in any order" {
+  alphabet = Alphabet.parse("\u{bbe}\u{bc6}\u{bca}É")
+  cards = [u8(each(1..5)), u8(each(1..5)), u8(each(1..5))]
+  if Set.of(cards).size < cards.size { return }
+  expect Alphabet.parse(alphabet.list(cards)).characters[1..]
+    == cards.map(card => alphabet.characters[card])
+}
+
+test "cards that can't merge are listed with nothing between them" {
+  expect Alphabet.parse("AÉ東").list([3, 1, 2]) == "東AÉ"
+}

@@ -137,3 +137,15 @@ test "a reader that goes away ends the tool with 141" with scenarios {
     expect process.wait_for_exit(1m) == 141
   })
 }
+
+// Side by side, these two Tamil vowel signs are another way to write U+0BCA.
+test "a printed order can be given back to --drum, even if two cards could merge" with scenarios {
+  with_tool(() => {
+    write_file("signs", "\u{bc6}\n\u{bbe}\n")
+    plan = run_command("plan signs").stdout
+    cards = plan.words().last() else panic("the chosen order comes last")
+    pasted = run_command("run signs --keep-order --slip-rate 0 --drum={cards.trim_chars("'")}")
+    expect pasted.stdout.contains("cards after the blank: {cards}\n")
+    expect pasted.stdout.ends_with("\n0.10 s in all, and 0 messages with a wrong card\n")
+  })
+}

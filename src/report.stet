@@ -111,7 +111,7 @@ fn wrong_cards(sample: Sample, showing: [Card], message: [Card]) -> Text {
 
 // The cards are quoted if a shell needs that, so that they can be pasted after `--drum=`.
 fn cards(sample: Sample, order: Order) -> Text {
-  shlex.quote(sample.alphabet.spell(order.from_home()[1..]))
+  shlex.quote(sample.alphabet.list(order.from_home()[1..]))
 }
 
 fn seconds(ticks: Int) -> Text { "{(tick_time * ticks).float_seconds().to_fixed(2)} s" }
