@@ -166,6 +166,8 @@ fn Controller.power_urgent_drums(edit self, waiting: Int) {
   for slot in 0..waiting {
     invariant waiting <= powered < @queue.size
     invariant every taken in waiting..powered { left[@queue[taken]] == ticks_left }
+
+    // No drum that has been left waiting is urgent.
     invariant every seen in 0..slot { left[@queue[seen]] < ticks_left }
 
     if @flaps_left_at(slot) < ticks_left { continue }

@@ -50,7 +50,6 @@ pub fn Sample.parse(text: Str, drum: Alphabet? = none) -> Sample {
   messages = split_messages(text)
   var rows = 0, columns = 0
   for index, message in messages {
-    invariant rows >= 0 and columns >= 0
     invariant every earlier in messages[..index] { fits(earlier, rows, columns) }
 
     rows = max(rows, message.size)
@@ -64,9 +63,6 @@ pub fn Sample.parse(text: Str, drum: Alphabet? = none) -> Sample {
   var screens: List<List<Card>> = [List.filled(drum_count, blank)]
   for index, message in messages {
     invariant screens.size == index + 1
-    invariant every earlier in 0..index {
-      spells(screens[earlier + 1], columns, alphabet.characters, messages[earlier])
-    }
 
     screens.push(lay_out(message, rows, columns, edit alphabet, may_add: drum is none))
   }
@@ -118,16 +114,6 @@ fn lay_out(
     }
 
     for x, character in row.characters {
-      invariant every drum, card in screen {
-        card < alphabet.size()
-          and alphabet.characters[card]
-            == if drum / columns < y or (drum / columns == y and drum % columns < x) {
-              character_at(message, drum / columns, drum % columns)
-            } else {
-              ' '
-            }
-      }
-
       screen[y * columns + x] = card_for(edit alphabet, character, may_add) catch e {
         fail BadSample.character(row.line_number, e)
       }

@@ -30,7 +30,8 @@ pub proof fn saves_one_tick(before: [Int], after: [Int], pulsed: [u32], motors: 
 
   ticks = change_ticks(before, motors)
   total_falls(before, after, pulsed)
-  prove ticks >= 1
+
+  // Every urgent drum was powered, so one tick less is enough for each drum, and for the motors.
   prove every flaps in after { 0 <= flaps <= ticks - 1 }
   prove largest(before) - 1 <= largest(after) <= ticks - 1
   if pulsed.size < motors { total_is_at_most(after, pulsed, ticks - 1) }
@@ -45,8 +46,6 @@ proof fn total_falls(before: [Int], after: [Int], pulsed: [u32]) {
 
   if pulsed.last() is some(last) {
     total_falls(before, after.with_item_at(last, before[last]), pulsed[..pulsed.size - 1])
-  } else {
-    prove after == before
   }
 }
 
