@@ -103,8 +103,8 @@ pub fn Controller.tick(edit self) {
     if drum.is_seeking and not @drums[number].is_seeking { @drums[number].counted == 0 }
   }
 
+  // Only the drums that are pulsed change, and they're a choice that doesn't delay the message.
   claim every number, drum in old @drums { @pulsed.has(u32(number)) or @drums[number] == drum }
-
   spec left = flaps_needed(old @drums, old @card_count)
   claim wastes_nothing(left, @pulsed, @motor_limit)
   claim (@pulsed.size == 0) == old @is_complete()

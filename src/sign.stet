@@ -116,8 +116,12 @@ pub fn Sign.show<E>(edit self, message: [Card], watch: fn(Sign, Int) fails E) ->
   Change { ..change, slips_corrected: @controller.slips_detected - slips_before }
 }
 
+// The controller's loop can't name the mechanism, so the prover takes these claims as its
+// invariants. Each has to be true after every pulse, or follow from those that are.
 fn Sign.tick(edit self) {
   proved require not @controller.is_complete()
+
+  // Every pulse is recorded, and only the drums that are powered move.
   claim @mechanism.powered == @controller.pulsed
   claim every number, place in old @mechanism.places {
     if not @mechanism.powered.has(u32(number)) { @mechanism.places[number] == place }
@@ -141,6 +145,7 @@ fn Sign.tick(edit self) {
     }
   }
 
+  // With no missed flap, each drum that's powered gets one card closer.
   claim if old @is_in_step() and @mechanism.missed == 0 { @is_in_step() }
   claim if old @is_in_step() and @mechanism.missed == 0 {
     every number, drum in old @controller.drums {
