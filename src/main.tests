@@ -101,6 +101,45 @@ test "play needs a terminal that the sign fits" with scenarios {
   })
 }
 
+test "play fills a terminal of 80 by 24, but for the line that it ends on" with scenarios {
+  with_tool(() => {
+    for (columns, rows, exit_code) in [(76, 21, 0), (77, 21, 2), (76, 22, 2)] {
+      write_file("blank", "{" ".repeat(columns)}\n".repeat(rows) + "---")
+      expect start_command("play blank", has_terminal: true).wait_for_exit(1m) == exit_code
+    }
+  })
+}
+
+test "play pauses before each message, and takes 50 ms for each tick" with scenarios {
+  with_tool(() => {
+    start = Clock.monotonic()
+    process = start_command("play countdown --drum 123 --slip-rate 0", has_terminal: true)
+    expect process.wait_for_exit(1m) == 0
+
+    // A simulated command takes a few milliseconds of its own, which is less than a tick.
+    expect (Clock.monotonic() - start).ms() / 50 == 3 * (24 + 1)
+  })
+}
+
+test "sound clatters for as long as each message turns, and is silent in the pause" with scenarios {
+  (option, ticks) = each(("", 2), ("--keep-order", 6))
+  with_tool(() => {
+    process = start_command("sound countdown --drum 123 --motors 1 --slip-rate 0 {option}")
+    expect process.wait_for_exit(1m) == 0
+    wav = process.stdout_bytes()
+    heard = wav[44..].chunks(2400).map(pcm => if pcm.any(byte => byte != 0) { "x" } else { "." })
+    expect heard.join("") == ("x".repeat(ticks) + ".".repeat(24)).repeat(3)
+  })
+}
+
+test "the seed alone chooses which flaps are missed" with scenarios {
+  arguments = "run countdown --keep-order --slip-rate 0.2 --seed"
+  with_tool(() => {
+    expect run_command("{arguments} 7") == run_command("{arguments} 7")
+    expect run_command("{arguments} 7").stdout != run_command("{arguments} 8").stdout
+  })
+}
+
 test "sound isn't written to a terminal" with scenarios {
   with_tool(() => {
     expect start_command("sound countdown", has_terminal: true).wait_for_exit(1m) == 2

@@ -36,6 +36,13 @@ test "an order that can't be beaten is left alone" {
   expect plan(Sample.parse("A\nB\nC"), 1) == Order.original(37)
 }
 
+test "of two orders that take the same time, the one that drops fewer flaps is chosen" {
+  // A change to three different cards takes three ticks in any order.
+  sample = Sample.parse("ABCCC", Alphabet.parse("ABC"))
+  expect sample_effort(Order.original(4), sample, 5) == Effort { ticks: 3, flaps: 12 }
+  expect sample_effort(plan(sample, 5), sample, 5) == Effort { ticks: 3, flaps: 8 }
+}
+
 test "drums of one or two cards have only one order" {
   expect plan(Sample.parse(" ", Alphabet.parse("")), 1).from_home() == [0]
   expect plan(Sample.parse("X", Alphabet.parse("X")), 1).from_home() == [0, 1]

@@ -40,12 +40,13 @@ test "with slips, a passer-by sees every rule kept" (
 ) {
   var sign = Sign.new(Order.original(6), 5, motors, Faults { slip_rate: 0.3, seed })
   for message in small_sample(words).messages() {
-    var seen = sign.showing(), flaps = 0
+    var seen = sign.showing(), flaps = 0, peak_motors = 0
 
     // Whether each drum has been home during this change, and has missed nothing since.
     var is_trusted = [false; 5], was_seeking = [false; 5], was_home = [false; 5]
     change = sign.show(message, (now, _) => {
       expect now.mechanism.powered.size <= motors
+      peak_motors = max(peak_motors, now.mechanism.powered.size)
       for drum, card in now.showing() {
         is_powered = now.mechanism.powered.has(u32(drum))
         if card != seen[drum] {
@@ -62,7 +63,7 @@ test "with slips, a passer-by sees every rule kept" (
       seen = now.showing()
     })
 
-    expect change.clatter.sum() == flaps
+    expect change.clatter.sum() == flaps and change.peak_motors == peak_motors
     expect change.slips_corrected == was_seeking.count(it => it)
     for drum in 0..5 {
       if was_seeking[drum] { expect was_home[drum] }
