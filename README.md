@@ -68,21 +68,49 @@ at a time in vector lanes, and plans 100,000 departure boards of 320 drums in 4 
 
 ## What's proved
 
-- Every order has each of the drum's cards exactly once, no character is on two cards, and no message
-  needs a card that's missing.
+**The cards**
+- Every order has each of the drum's cards exactly once, and no character is on two cards. `--drum`
+  gives exactly the characters that were written, after NFC.
+- If a sample is accepted, its lines are grouped into messages as described above. Each message's
+  screen spells all of it from the top left, with cards that the drums have, and is otherwise blank.
+
+**The order**
 - The chosen order's planned time for the whole sample is never more than the original's.
-- In one tick, the controller never powers more motors than the limit.
-- A sensor that's silent when home is due marks its drum as slipped, and only that drum's sensor can
-  clear the mark. A message is complete only when no drum is marked, and each has counted its way to
-  its card.
-- A pulse moves only its own drum, and forward by at most one card.
+- The sign that `run`, `play` or `sound` turns has the order that `plan` chooses, or the original with
+  `--keep-order`. It has the motor limit and the slip rate that you gave.
+
+**The motors**
+- No tick of any change powers more motors than the limit, whatever slips.
+- In a tick, no drum is pulsed twice. Each stays where it is, or is powered and turns forward one card.
+
+**Slips**
+- A sensor that's silent when home is due marks its drum, and no drum is marked unless it has missed
+  a flap. The mark is cleared only when the drum is really at home, and a message isn't complete
+  while any drum is marked.
+- When a message is complete, a drum shows the wrong card only if it has missed a flap since its blank
+  card last fell.
+- As long as no flap has been missed, each change ends with exactly the message showing, in exactly
+  the planned time.
+- At `--slip-rate 0` no flap is missed, and no change runs past its planned time. The total that `run`
+  works out is then the sample's planned time, with no wrong card.
+
+The proofs are about the simulated drums, whose sensors never fail. They start from the file's text,
+take Stet's libraries on trust for line endings and NFC, and stop at the cards and numbers that are
+to be printed.
 
 ## What's only tested
 
-- Reading the messages and `--drum` into cards, and all that's printed or played.
-- That with no slips the sign shows exactly the message, in exactly the planned time.
-- That messages do complete, and that a corrected drum shows the right card unless it slips again.
-  (That the count is right again when the mark is cleared is proved for one drum and one pulse.)
-- That the planner finds gains, and leaves no swap that would help. Its vector code is compared with
-  the proved timing, which also decides each swap that it proposes.
+- Reading the file and the options, which samples are refused, and that the sign is the smallest that
+  fits.
+- All that's printed or played: the frames, the map of motors, the rows and columns of undetected
+  slips, the other figures in a report, the pace of `play` and the sound. That includes that `play`
+  and `sound` go through the messages in order, and that a printed order reads back as `--drum`.
+- That messages complete when flaps are missed, and that they're missed at the rate you asked for.
+- That the planner finishes, finds gains, and leaves no swap that would help. Its vector code is
+  compared with the proved timing, which also decides each swap that it proposes.
 - The size of a drum.
+
+## What's checked as it runs
+
+The program as a whole isn't proved free of panics. An index or a sum that the compiler can't prove
+safe is checked as it runs, and would stop the tool with exit code 101.
