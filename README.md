@@ -70,7 +70,7 @@ at a time in vector lanes, and plans 100,000 departure boards of 320 drums in 4 
 
 **The cards**
 - Every order has each of the drum's cards exactly once, and no character is on two cards. `--drum`
-  gives exactly the characters that were written, after NFC.
+  gives exactly the characters that were written, after NFC, apart from the invisible divider U+034F.
 - If a sample is accepted, its lines are grouped into messages as described above. Each message's
   screen spells all of it from the top left, with cards that the drums have, and is otherwise blank.
 
