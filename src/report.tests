@@ -1,3 +1,4 @@
+import tasks
 import ./helpers { FewMotors, Page, Side, page_sample, spell }
 import ./mechanism { Faults }
 
@@ -56,4 +57,15 @@ test "the slips that are named are just where a settled frame differs from its m
   }
 
   expect report.contains(" in all, and {wrong_messages} message")
+}
+
+test "a change that takes hours doesn't fill the memory" {
+  sample = Sample.parse("9".repeat(10_000))
+  last_line = tasks.isolated(limits: tasks.Limits { memory: 512 << 10 }, () => {
+    var sign = Sign.new(Order.original(37), sample.drum_count, 1, Faults {}), last = ""
+    simulation(edit sign, sample, none, text => { last = text })
+    last
+  })
+
+  expect last_line == "\n18000.00 s in all, and 0 messages with a wrong card\n"
 }
