@@ -69,3 +69,23 @@ test "a change that takes hours doesn't fill the memory" {
 
   expect last_line == "\n18000.00 s in all, and 0 messages with a wrong card\n"
 }
+
+type SomeDrums = Int where 1 <= it <= 3000
+
+test "however long a run takes, its memory depends only on the drums" (
+  drums: SomeDrums,
+  motors: FewMotors,
+  has_frames: Bool,
+  seed: Int,
+) {
+  // Each drum makes a whole turn, and slips often enough that the run takes about 100,000 ticks.
+  sample = Sample.parse("9".repeat(drums) + "\n\n")
+  slip_rate = max(1.0 - F64(37 * drums / min(motors, drums)) / 100_000.0, 0.0)
+  last_line = tasks.isolated(limits: tasks.Limits { memory: (128 << 10) + 32 * drums }, () => {
+    var sign = Sign.new(Order.original(37), drums, motors, Faults { slip_rate, seed }), last = ""
+    simulation(edit sign, sample, if has_frames { 1000 } else { none }, text => { last = text })
+    last
+  })
+
+  expect last_line.contains(" s in all, and ")
+}
