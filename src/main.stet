@@ -137,7 +137,7 @@ fn print_sound(sample: Sample, options: Options) {
 
   var sign = build_sign(sample, options), clatter = List<Int>()
   for message in sample.messages() {
-    clatter.append(sign.show(message, (_, _) => {}).clatter)
+    _ = sign.show(message, (turning, _) => clatter.push(turning.flaps_in_tick()))
     clatter.grow_by(pause_ticks, 0)
   }
 

@@ -1,14 +1,12 @@
 // Words the results for the sign maker.
 import shlex
 import unicode
+import ./clatter { Clatter }
 import ./frame
 import ./order { Card, Order }
 import ./sample { Sample }
 import ./sign { Change, Sign }
 import ./timing { MotorLimit, sample_effort, tick_time, total_ticks }
-
-const bars: [Char; 9] = ['_', '▁', '▂', '▃', '▄', '▅', '▆', '▇', '█']
-const max_bars = 60
 
 pub fn heading(sample: Sample, motors: MotorLimit) -> Text {
   messages = sample.messages().size.with_noun("message", "messages")
@@ -54,17 +52,19 @@ pub fn simulation<E>(edit sign: Sign, sample: Sample, ticks_per_frame: Int?, wri
         and elapsed == total_ticks(order, sample.screens[..=index], motors)
     }
 
+    var clatter = Clatter.new()
     change = sign.show(message, (turning, ticks) => {
+      clatter.add_tick(turning.flaps_in_tick())
       if ticks_per_frame is some(interval) and ticks % interval == 0 {
         write("\nmessage {index + 1} at {seconds(ticks)}\n{frame.with_motors(turning, sample)}")
       }
     })
 
-    write("\nmessage {index + 1} settled in {seconds(change.ticks())}\n")
+    write("\nmessage {index + 1} settled in {seconds(change.ticks)}\n")
     write(frame.still(sign, sample))
-    write(activity(change, sign.most_motors()))
-    write(wrong_cards(sample, sign.showing(), message))
-    elapsed += change.ticks()
+    write(activity(change, clatter, sign.most_motors()))
+    write_wrong_cards(sample, sign.showing(), message, write)
+    elapsed += change.ticks
     wrong_messages += Int(sign.showing() != message)
   }
 
@@ -76,37 +76,23 @@ fn summary(ticks: Int, wrong_messages: Int) -> Text {
   "\n{seconds(ticks)} in all, and {wrong} with a wrong card\n"
 }
 
-fn activity(change: Change, most_motors: Int) -> Text {
-  if change.ticks() == 0 { return "no drum turned\n" }
-  flaps = change.clatter.sum().with_noun("flap", "flaps")
+fn activity(change: Change, clatter: Clatter, most_motors: Int) -> Text {
+  if change.ticks == 0 { return "no drum turned\n" }
+  flaps = change.fallen_flaps.with_noun("flap", "flaps")
   motors = change.peak_motors.with_noun("motor", "motors")
   slips = change.slips_corrected.with_noun("slip", "slips")
-  "clatter {clatter_bars(change.clatter, most_motors)}\n"
+  "clatter {clatter.draw(most_motors)}\n"
     + "{flaps} fell, {change.missed_flaps.with_commas()} missed, {slips} corrected, {motors} at most\n"
 }
 
-// Draws a bar for each tick, or for each few of a long change. Only silence gets the lowest.
-fn clatter_bars(clatter: [Int], loudest: Int) -> Text {
-  require clatter.size > 0
-
-  var text = ""
-  for ticks in clatter.chunks(clatter.size.ceil_div(max_bars)) {
-    text.push_char(bars[((bars.size - 1) * ticks.sum()).ceil_div(loudest * ticks.size)])
-  }
-
-  text
-}
-
-fn wrong_cards(sample: Sample, showing: [Card], message: [Card]) -> Text {
-  var text = ""
+fn write_wrong_cards<E>(sample: Sample, showing: [Card], message: [Card], write: fn(Str) fails E)
+    fails E {
   for drum, card in showing {
     if card == message[drum] { continue }
     (row, column) = (drum / sample.columns + 1, drum % sample.columns + 1)
     (shown, wanted) = (sample.alphabet.characters[card], sample.alphabet.characters[message[drum]])
-    text.add("undetected slip: row {row}, column {column} shows '{shown}' for '{wanted}'\n")
+    write("undetected slip: row {row}, column {column} shows '{shown}' for '{wanted}'\n")
   }
-
-  text
 }
 
 // The cards are quoted if a shell needs that, so that they can be pasted after `--drum=`.

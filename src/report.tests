@@ -2,16 +2,6 @@ import tasks
 import ./helpers { FewMotors, Page, Side, page_sample, spell }
 import ./mechanism { Faults }
 
-test "a bar's height is its share of the loudest tick possible" {
-  expect clatter_bars([8, 4, 1, 0], 8) == "█▄▁_"
-  expect clatter_bars([1], 1000) == "▁"
-}
-
-test "a long change is drawn in at most 60 bars" {
-  expect clatter_bars(List.filled(60, 2), 2) == "█".repeat(60)
-  expect clatter_bars(List.filled(61, 2), 2) == "█".repeat(31)
-}
-
 test "an undetected slip is named by its row and column" {
   sample = Sample.parse("ABC\nDEF\n---\nABB\nCEF\n")
   expected = """
@@ -19,7 +9,9 @@ test "an undetected slip is named by its row and column" {
     undetected slip: row 2, column 1 shows 'C' for 'D'
 
     """
-  expect wrong_cards(sample, sample.messages()[1], sample.messages()[0]) == expected
+  var text = ""
+  write_wrong_cards(sample, sample.messages()[1], sample.messages()[0], line => text.add(line))
+  expect text == expected
 }
 
 // This reads only the report, as a sign maker would.

@@ -30,13 +30,12 @@ pub type Sign {
 
 // What happened between a message's arrival and its being declared complete.
 pub data Change {
-  clatter: List<Int> = [],  // How many flaps fell in each tick.
+  ticks: Int = 0,
+  fallen_flaps: Int = 0,
   peak_motors: Int = 0,
   missed_flaps: Int = 0,
   slips_corrected: Int = 0,
 }
-
-pub fn Change.ticks(self) -> Int { @clatter.size }
 
 pub fn Sign.new(order: Order, drum_count: DrumCount, motors: MotorLimit, faults: Faults) -> Sign {
   claim result.order == order and result.controller.motor_limit == motors
@@ -57,8 +56,9 @@ pub fn Sign.show<E>(edit self, message: [Card], watch: fn(Sign, Int) fails E) ->
   // The limit holds in every tick of the change, and no pulse is sent outside those ticks.
   claim if succeeds {
     result.peak_motors <= @controller.motor_limit
-      and (every flaps in result.clatter { 0 <= flaps <= result.peak_motors })
-      and Mechanism.pulse.calls.size == result.clatter.sum() + result.missed_flaps
+      and Mechanism.pulse.calls.size == result.fallen_flaps + result.missed_flaps
+      and 0 <= result.fallen_flaps <= Mechanism.pulse.calls.size
+      and Mechanism.pulse.calls.size <= result.ticks * result.peak_motors
   }
 
   claim if succeeds {
@@ -78,7 +78,7 @@ pub fn Sign.show<E>(edit self, message: [Card], watch: fn(Sign, Int) fails E) ->
   spec distances = journeys(old @order, old @showing(), message)
   spec planned = change_ticks(distances, old @controller.motor_limit)
   claim if succeeds and old @is_in_step() and result.missed_flaps == 0 {
-    @is_in_step() and @showing() == message and result.ticks() == planned
+    @is_in_step() and @showing() == message and result.ticks == planned
   }
 
   // With no faults, no flap is missed, and the change can't go on forever.
@@ -92,10 +92,10 @@ pub fn Sign.show<E>(edit self, message: [Card], watch: fn(Sign, Int) fails E) ->
   @controller.aim(message.map(card => u8(@order.distance(blank, card))))
   prove if old @is_in_step() { @flaps_needed() == distances }
   while not @controller.is_complete() {
-    invariant change.missed_flaps >= 0 and Sign.tick.calls.size == change.ticks()
+    invariant change.missed_flaps >= 0 and Sign.tick.calls.size == change.ticks
     invariant if old @mechanism.slip_rate == 0.0 { change.missed_flaps == 0 }
     invariant if old @is_in_step() and change.missed_flaps == 0 {
-      @is_in_step() and change.ticks() + @ticks_left() == planned
+      @is_in_step() and change.ticks + @ticks_left() == planned
     }
 
     prove @ticks_left() > 0
@@ -105,10 +105,11 @@ pub fn Sign.show<E>(edit self, message: [Card], watch: fn(Sign, Int) fails E) ->
       saves_one_tick(needed, @flaps_needed(), @mechanism.powered, @controller.motor_limit)
     }
 
-    change.clatter.push(@mechanism.powered.size - @mechanism.missed)
+    change.ticks += 1
+    change.fallen_flaps += @flaps_in_tick()
     change.peak_motors = max(change.peak_motors, @mechanism.powered.size)
     change.missed_flaps += @mechanism.missed
-    watch(self, change.ticks())
+    watch(self, change.ticks)
   }
 
   prove every flaps in @flaps_needed() { flaps == 0 }
@@ -167,6 +168,9 @@ fn Sign.tick(edit self) {
 pub fn Sign.showing(self) -> List<Card> {
   @mechanism.places.map(place => @order.card_after(blank, place))
 }
+
+// Returns how many flaps fell in the latest tick.
+pub fn Sign.flaps_in_tick(self) -> Int { @mechanism.powered.size - @mechanism.missed }
 
 // Every drum is where the controller thinks that it is.
 pub spec fn Sign.is_in_step(self) -> Bool {

@@ -15,7 +15,7 @@ test "without slips, each message appears in exactly the planned time" (
     planned = timing.change_effort(order, sign.showing(), message, motors)
     change = sign.show(message, (_, _) => {})
     expect sign.showing() == message
-    expect change.ticks() == planned.ticks and change.clatter.sum() == planned.flaps
+    expect change.ticks == planned.ticks and change.fallen_flaps == planned.flaps
     expect change.missed_flaps == 0 and change.slips_corrected == 0
   }
 }
@@ -28,7 +28,7 @@ test "a large sign keeps to the planned time too" {
   for _ in 0..3 {
     message = List.filled_by(100, _ => u8(rng.below(cards)))
     planned = timing.change_effort(order, sign.showing(), message, motors)
-    expect sign.show(message, (_, _) => {}).ticks() == planned.ticks
+    expect sign.show(message, (_, _) => {}).ticks == planned.ticks
     expect sign.showing() == message
   }
 }
@@ -63,7 +63,7 @@ test "with slips, a passer-by sees every rule kept" (
       seen = now.showing()
     })
 
-    expect change.clatter.sum() == flaps and change.peak_motors == peak_motors
+    expect change.fallen_flaps == flaps and change.peak_motors == peak_motors
     expect change.slips_corrected == was_seeking.count(it => it)
     for drum in 0..5 {
       if was_seeking[drum] { expect was_home[drum] }
@@ -76,7 +76,7 @@ test "flaps are missed at about the rate that's asked for" {
   var sign = Sign.new(Order.original(101), 100, 8, Faults { slip_rate: 0.1 })
   change = sign.show([100; 100], (_, _) => {})
   expect 900 <= change.missed_flaps <= 1100
-  expect change.clatter.sum() + change.missed_flaps == 10_000
+  expect change.fallen_flaps + change.missed_flaps == 10_000
   expect change.peak_motors == 8
 }
 
