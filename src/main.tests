@@ -188,3 +188,11 @@ test "a printed order can be given back to --drum, even if two cards could merge
     expect pasted.stdout.ends_with("\n0.10 s in all, and 0 messages with a wrong card\n")
   })
 }
+
+// A drum that slips this often would take thousands of years to find home.
+test "a sound that's too long is refused without waiting for its end" with scenarios {
+  with_tool(() => {
+    expect run_command("sound - --slip-rate 0.999999999999", input: "A\n\n")
+      == refusal(1, "the sound is too long for a WAV file")
+  })
+}
