@@ -5,7 +5,7 @@ import system
 import tasks
 import ./alphabet { Alphabet }
 import ./frame
-import ./mechanism { Faults, SlipRate }
+import ./mechanism { Faults, Mechanism, SlipRate }
 import ./order { Order }
 import ./planner
 import ./report
@@ -131,6 +131,9 @@ fn play(sample: Sample, options: Options) {
 }
 
 fn print_sound(sample: Sample, options: Options) {
+  // Whatever slips, the simulation goes no further than the first tick that a WAV file can't hold.
+  claim Mechanism.begin_tick.calls.size <= sound.max_ticks + 1
+
   if Terminal.is_terminal(:output) {
     fail Failure.bad_usage("send the sound to a file or a player")
   }

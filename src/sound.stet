@@ -9,6 +9,8 @@ const click_samples = 400
 const header_bytes = 44
 
 // A WAV file can't be larger than 4 GiB, which is about a day of sound.
+pub const max_ticks = (Int(u32.max_value()) - header_bytes) / (2 * tick_samples)
+
 pub type TooLong {}
 
 // `clatter` has the flaps that fell in each tick. Nothing is written if it's too long.
