@@ -11,7 +11,7 @@ import ./planner
 import ./report
 import ./sample { Sample }
 import ./sign { Sign }
-import ./sound
+import ./sound { Recording }
 import ./timing { MotorLimit, pause_ticks, tick_time, total_ticks }
 
 // Plans and simulates a split-flap sign. FILE has a message on each line, or messages of several
@@ -138,15 +138,23 @@ fn print_sound(sample: Sample, options: Options) {
     fail Failure.bad_usage("send the sound to a file or a player")
   }
 
-  var sign = build_sign(sample, options), clatter = List<Int>()
-  for message in sample.messages() {
-    _ = sign.show(message, (turning, _) => clatter.push(turning.flaps_in_tick()))
-    clatter.grow_by(pause_ticks, 0)
-  }
-
-  sound.write_wav(clatter, piece => print(piece)) catch sound.TooLong(_) {
+  recording = record(sample, options) catch _ {
     fail Failure.bad_messages("the sound is too long for a WAV file")
   }
+
+  recording.write_wav(piece => print(piece))
+}
+
+fn record(sample: Sample, options: Options) -> Recording fails sound.TooLong {
+  var sign = build_sign(sample, options), recording = Recording.new()
+  for message in sample.messages() {
+    invariant Mechanism.begin_tick.calls.size <= recording.clatter.size
+
+    _ = sign.show(message, (turning, _) => recording.add_tick(turning.flaps_in_tick()))
+    for _ in 0..pause_ticks { recording.add_tick(0) }
+  }
+
+  recording
 }
 
 fn execute(options: Options) {

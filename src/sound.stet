@@ -13,16 +13,28 @@ pub const max_ticks = (Int(u32.max_value()) - header_bytes) / (2 * tick_samples)
 
 pub type TooLong {}
 
-// `clatter` has the flaps that fell in each tick. Nothing is written if it's too long.
-pub fn write_wav<E>(clatter: [Int], write: fn([u8]) fails E) fails E | TooLong {
-  write(header(clatter.size))
+pub type Recording { pub readonly clatter: List<Int> = [] }  // How many flaps fell in each tick.
+  claim @clatter.size <= max_ticks
+
+pub fn Recording.new() -> Recording { Recording {} }
+
+pub fn Recording.add_tick(edit self, flaps: Int) {
+  claim fails == (old @clatter.size == max_ticks)
+  claim if succeeds { @clatter == old @clatter + [flaps] }
+
+  if @clatter.size == max_ticks { fail TooLong {} }
+  @clatter.push(flaps)
+}
+
+pub fn Recording.write_wav<E>(self, write: fn([u8]) fails E) fails E {
+  write(header(@clatter.size))
 
   var rng = random.new(0), clicks = List<List<F64>>()
   for _ in 0..16 { clicks.push(click(edit rng)) }
 
   // Clicks that fall at random add up to about the square root of their number.
-  gain = 0.7 / F64(max(clatter.max() else 0, 1)).sqrt()
-  for flaps in clatter {
+  gain = 0.7 / F64(max(@clatter.max() else 0, 1)).sqrt()
+  for flaps in @clatter {
     var mix = List.filled(tick_samples, 0.0)
     for _ in 0..flaps {
       start = rng.below(tick_samples - click_samples)
@@ -50,7 +62,7 @@ fn click(edit rng: random.Rng) -> List<F64> {
 }
 
 fn header(ticks: Int) -> List<u8> {
-  file_bytes = u32.of(header_bytes + i128(ticks) * tick_samples * 2) else fail TooLong {}
+  file_bytes = u32(header_bytes + ticks * tick_samples * 2)
   var out = List<u8>()
   out.extend("RIFF")
   out.put_le32(file_bytes - 8)
