@@ -196,3 +196,10 @@ test "a sound that's too long is refused without waiting for its end" with scena
       == refusal(1, "the sound is too long for a WAV file")
   })
 }
+
+test "an invisible character is named by its code, even with --drum" with scenarios {
+  with_tool(() => {
+    expect run_command("plan - --drum AB", input: "A\u{a0}B")
+      == refusal(1, "line 1: U+00A0 can't be printed on a card")
+  })
+}
