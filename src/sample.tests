@@ -69,3 +69,14 @@ test "ragged messages are accepted, on the smallest sign that fits them" (
   expect (sample.messages().size, sample.rows(), sample.columns) == (messages.size, rows, columns)
   expect sample.drum_count == rows * columns
 }
+
+test "a character is only called missing if adding it to the drum would help" (character: Char) {
+  text = "1{character}1"
+  _ = Sample.parse(text, Alphabet.parse("1")) catch e {
+    if e is :character(_, :not_on_drum(missing)) {
+      expect Alphabet.parse("1{missing}").card_of(missing) == 2
+    } else {
+      expect Sample.parse(text) fails :character(1, :unprintable(_))
+    }
+  }
+}
