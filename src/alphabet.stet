@@ -82,6 +82,6 @@ pub fn Alphabet.list(self, cards: [Card]) -> Text {
   cards.map(card => @spell([card])).join("{divider}")
 }
 
-fn fits_a_card(character: Char) -> Bool {
+pub fn fits_a_card(character: Char) -> Bool {
   unicode.is_printable(character) and unicode.char_width(character) > 0
 }

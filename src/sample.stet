@@ -2,7 +2,7 @@
 part proofs/sample
 
 import unicode
-import ./alphabet { Alphabet, BadCharacter }
+import ./alphabet { Alphabet, BadCharacter, fits_a_card }
 import ./order { Card, blank }
 
 const separator = "---"
@@ -194,6 +194,7 @@ fn card_for(edit alphabet: Alphabet, character: Char, may_add: Bool) -> Card {
   claim may_add or alphabet.characters == old alphabet.characters
 
   if alphabet.card_of(character) is some(card) { return card }
+  if not fits_a_card(character) { fail BadCharacter.unprintable(character) }
   if not may_add { fail BadCharacter.not_on_drum(character) }
   alphabet.add(character)
 }
