@@ -61,10 +61,11 @@ To watch it, or to hear it:
 | `--seed N` | Chooses which flaps are missed | 1 |
 
 It exits with 1 for bad messages, 2 for a bad command line or a file that can't be read, and 3 if
-output was lost.
+its results couldn't be written. If their reader goes away, as with `| head`, it exits with 141.
 
-A drum takes four bytes, and four more while it's in the queue for power. The planner tries 32 orders
-at a time in vector lanes, and plans 100,000 departure boards of 320 drums in 4 seconds on four cores.
+A drum takes four bytes, and four more while it's in the queue for power, however long it turns. Each
+message of the sample takes a byte for every drum of the sign. The planner tries 32 orders at a time
+in vector lanes, and plans 100,000 departure boards of 320 drums in 4 seconds on four cores.
 
 ## What's proved
 
@@ -94,6 +95,9 @@ at a time in vector lanes, and plans 100,000 departure boards of 320 drums in 4 
 - At `--slip-rate 0` no flap is missed, and no change runs past its planned time. The total that `run`
   works out is then the sample's planned time, with no wrong card.
 
+**The sound**
+- `sound` stops simulating by the first tick that a WAV file couldn't hold, whatever slips.
+
 The proofs are about the simulated drums, whose sensors never fail. They start from the file's text,
 take Stet's libraries on trust for line endings and NFC, and stop at the cards and numbers that are
 to be printed.
@@ -108,7 +112,7 @@ to be printed.
 - That messages complete when flaps are missed, and that they're missed at the rate you asked for.
 - That the planner finishes, finds gains, and leaves no swap that would help. Its vector code is
   compared with the proved timing, which also decides each swap that it proposes.
-- The size of a drum.
+- The size of a drum, and that `run` needs no more memory for a longer change.
 
 ## What's checked as it runs
 
