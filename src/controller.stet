@@ -153,6 +153,8 @@ fn Controller.power_urgent_drums(edit self, waiting: Int) {
   var longest = 0
   for slot in 0..@queue.size {
     invariant 0 <= longest <= largest(left)
+
+    // Every drum that has to turn is queued, so this finds the longest journey of all.
     invariant every seen in 0..slot { left[@queue[seen]] <= longest }
 
     longest = max(longest, @flaps_left_at(slot))
