@@ -1,48 +1,48 @@
 # Notes
 
 ## Open questions
-- **Does "never slower" mean each message, or the whole sample?** It's taken to mean the whole
-  sample: shown once, in order, from a blank sign, under the motor limit, with no missed flaps. One
-  message may get slower so that the others gain more, and an unlucky run with slips may be slower.
-  In samples/cafe.txt, the first message goes from 0.90 s to 1.10 s, and the whole from 11.35 s to
-  8.40 s. Protecting each message would rule out such an order.
-- **Should a slip that no sensor has seen hold a message back?** It can't: a flap that's missed after
-  a drum last passed home is invisible to the controller. The message is declared complete, and the
-  report names each wrong card. The drum is put right when it next turns past home. At the default
-  slip rate, about 2 of the 6 boards in samples/departures.txt settle with a wrong card.
-- **Does each drum get an order of its own?** No. All drums share one, so that they're
-  interchangeable and each takes only a few bytes.
-- **Should the sign's size be given, or limited?** It's taken from the sample, and every message is
-  padded to it. So one stray line of 20,000 characters among 20,000 short ones, a file of 60 KB,
-  takes 400 MB and 8 s to plan, and both grow with the square of the file. An option for the size
-  would refuse that line.
-- **Should a no-break or an ideographic space be the blank card?** They're refused.
-- **Should an emoji of several characters be one card?** A skin tone or each half of a flag gets a
-  card of its own. A terminal may draw such neighbors as one, which can put a frame's edge out of line.
+None.
 
 ## Rules that must always hold
-1. My drums have every character that I need, exactly once.
-2. The order that I'm given is never slower on my sample than the one I started with.
-3. No more motors run at once than my power supply allows.
-4. A message isn't declared complete while a slip that was detected is still uncorrected.
+1. Each drum has every character that I need at its position exactly once, and only ever shows its own
+   kind's cards.
+2. The orders that I'm given, together, are never slower on my sample than the ones I started with.
+   That's the whole sample, shown once from a blank sign with no slips. One message may get slower.
+3. No more motors run at once than my power supply allows, whatever kinds of drum share it.
+4. A message isn't declared complete while a slip that was detected is still uncorrected. A slip that
+   no sensor has seen doesn't hold it back.
 5. A drum only turns forward, one card at a time.
 6. When no flap is missed, the sign shows exactly my message, in exactly the time that was planned.
+7. A drum takes only a few bytes, with any mix of kinds.
 
 ## Other rules
-- The sign is as wide as the longest line, counting its spaces, and as tall as the tallest message.
-  Messages start at the top left.
+- Without `--layout`, the sign is as wide as the longest line, counting its spaces, and as tall as the
+  tallest message. Every message is padded to the sign, and starts at the top left.
+- With `--layout`, the sign is exactly as wide as the layout, and as tall as the layout or the tallest
+  message, whichever is taller. A longer line is refused, even if it only runs over in spaces. A
+  sample of nothing but empty lines is accepted, since the layout gives the sign its width.
+- A column is a card's place in its line, from 1. It counts characters after NFC, however wide.
 - An empty line is a blank message, or a blank row if the file has `---` lines. A final `---` adds no
   message, so it's how to write a single message of several rows.
 - A card holds one Unicode character, after NFC. Capitals and small letters are different cards.
   Control characters, characters with no width, spaces other than U+0020, and private or unassigned
-  characters are refused by their code.
-- Without `--drum`, the drum has A-Z and 0-9 even if no message uses them, which leaves room for 219
-  other characters.
-- With `--drum`, a message that needs another character is refused. Cards that no message uses stay.
-- A printed order can be pasted after `--drum=`. If NFC would merge two of its cards, they're all
-  printed with an invisible U+034F between them, which `--drum` skips.
-- A drum holds at most 256 cards and a sign 2^32 drums, so that a drum fits in its few bytes.
-- Of two orders that take the same time, the planner prefers the one that drops fewer flaps.
+  characters are refused by their code. A skin tone or each half of a flag gets a card of its own.
+- Every card is drawn as wide as the widest of any kind, even one that no message uses.
+- Without `--drum` or `--layout`, the drum has A-Z and 0-9 even if no message uses them, which leaves
+  room for 219 other characters.
+- A kind with no `--kind` has the blank, and then just the characters that the sample shows on its
+  drums, in rising order of their codes. A kind with only the blank never turns.
+- With `--drum` or `--kind`, a message that needs another character there is refused. Cards that no
+  message uses stay. `--kind=d=` gives kind d only the blank.
+- A printed order can be pasted after `--drum=` or `--kind=d=`. If NFC would merge two of its cards,
+  they're all printed with an invisible U+034F between them, which both options skip.
+- A drum of any kind holds at most 256 cards, and a sign 2^32 drums, so that a drum fits in its few
+  bytes.
+- Orders are judged by the whole sign's time, and then by its flaps. The planner stops only when no
+  swap of two cards within one kind helps.
+- These are bad usage, and are refused before the file is read: an empty or malformed layout, `--drum`
+  with `--layout`, `--kind` without it, and a `--kind` that's malformed, has bad cards, is given twice
+  for one kind, or names a kind that the layout lacks.
 - Motors start and stop at no cost. Drums start in reading order, but one that can't wait without
   delaying the message takes the power of one that can.
 - The controller never gives up on a drum, so a slip rate near 1 makes a long run, and 1 is refused.
