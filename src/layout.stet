@@ -1,0 +1,68 @@
+// Which kind of drum is at each position of a sign. The drums of one kind share their cards.
+
+// A kind is known by its place among the layout's letters.
+pub type Kind = u8
+
+pub type Layout {
+  pub readonly letters: List<Char>,     // The name of each kind, in alphabetical order.
+  pub readonly rows: List<List<Kind>>,  // The last repeats down the sign.
+  pub readonly columns: Int,
+}
+  claim 1 <= @letters.size <= 26 and @rows.size >= 1 and @columns >= 1
+  claim every row in @rows {
+    row.size == @columns and every kind in row { kind < @letters.size }
+  }
+
+pub table BadLayout | message: Str {
+  empty_row         | "each row needs a letter for each column, as in ddcdd or ttttt/ddcdd"
+  not_a_letter      | "a kind is named by a letter from a to z"
+  uneven_rows       | "the rows must be equally long"
+}
+
+// Reads rows of letters with a slash between them.
+pub fn Layout.parse(text: Str) -> Layout {
+  written = text.split('/').map(row => row.char_list())
+  columns = written[0].size
+  for row in written {
+    if row.is_empty() { fail BadLayout.empty_row }
+    if not row.all(letter => letter is 'a'..='z') { fail BadLayout.not_a_letter }
+    if row.size != columns { fail BadLayout.uneven_rows }
+  }
+
+  letters = List
+    .filled_by(26, at => Char(u8('a' + at)))
+    .filter(letter => written.any(row => row.has(letter)))
+  rows = written.map(row => row.map(letter => u8(letters.find(letter) else panic("it's in use"))))
+  Layout { letters, rows, columns }
+}
+
+// Every drum is of one kind, on a sign of any size.
+pub fn Layout.uniform() -> Layout { Layout { letters: ['a'], rows: [[0]], columns: 1 } }
+
+pub fn Layout.kind_count(self) -> Int { @letters.size }
+
+// Drums are numbered in reading order.
+pub fn Layout.kind_of(self, drum: Size) -> Kind {
+  claim result < @kind_count()
+  claim result == @rows[min(drum / @columns, @rows.size - 1)][drum % @columns]
+
+  // This is asked for every flap, so a sign of one kind is spared the division.
+  if @kind_count() == 1 { return 0 }
+  @rows[min(drum / @columns, @rows.size - 1)][drum % @columns]
+}
+
+// Something that the drums of each kind share, so that it takes no room in each drum.
+pub type ByKind<T> { pub readonly layout: Layout, pub readonly items: List<T> }
+  claim @items.size == @layout.kind_count()
+
+pub fn ByKind.new<T>(take layout: Layout, take items: List<T>) -> ByKind<T> {
+  require items.size == layout.kind_count()
+
+  ByKind { layout, items }
+}
+
+pub fn ByKind.uniform<T>(take item: T) -> ByKind<T> { ByKind(Layout.uniform(), [item]) }
+
+pub fn ByKind.at(self, drum: Size) -> read T { @items[@layout.kind_of(drum)] }
+
+pub fn ByKind.map<T, U>(self, f: fn(T) -> U) -> ByKind<U> { ByKind(@layout, @items.map(f)) }
