@@ -4,6 +4,7 @@
 // the sign. But a drum that can't wait any longer without delaying the message takes the power of
 // one that can. That's enough to finish in the fewest ticks possible.
 import ./drum { Drum }
+import ./layout { ByKind }
 import ./order { CardCount }
 import ./sample { DrumCount }
 import ./schedule { total_is_at_least, wastes_nothing }
@@ -18,7 +19,8 @@ pub port Motors {
 }
 
 pub type Controller {
-  pub readonly card_count: CardCount,
+  pub readonly card_counts: ByKind<CardCount>,
+  most_cards: CardCount,  // No drum has more than this.
   pub readonly motor_limit: MotorLimit,
   pub readonly drums: List<Drum>,
   pub readonly slips_detected: Int = 0,
@@ -36,26 +38,35 @@ pub type Controller {
   claim every number in @queue { number < @drums.size and not @drums[number].is_settled() }
   claim @queue.all_distinct(number => number)
   claim @drums.size <= 1 << 32
-  claim every drum in @drums { drum.counted < @card_count and drum.target < @card_count }
-  claim @flaps_left == flaps_needed(@drums, @card_count).sum()
+  claim every count in @card_counts.items { count <= @most_cards }
+  claim every number, drum in @drums {
+    drum.counted < @card_counts.at(number) and drum.target < @card_counts.at(number)
+  }
+  claim @flaps_left == flaps_needed(@drums, @card_counts).sum()
 
 // How many flaps each drum still needs, as far as the controller knows.
-pub spec fn flaps_needed(drums: [Drum], card_count: CardCount) -> [Int] {
-  drums.map(drum => drum.flaps_left(card_count))
+pub spec fn flaps_needed(drums: [Drum], card_counts: ByKind<CardCount>) -> [Int] {
+  range_list(0, drums.size).map(number => drums[number].flaps_left(card_counts.at(number)))
 }
 
 pub fn Controller.new(
   drum_count: DrumCount,
-  card_count: CardCount,
+  card_counts: ByKind<CardCount>,
   motor_limit: MotorLimit,
 ) -> Controller {
-  Controller { card_count, motor_limit, drums: List.filled(drum_count, Drum.at_home()) }
+  most_cards = card_counts.items.max() else panic("a layout has a kind")
+  Controller {
+    card_counts,
+    most_cards,
+    motor_limit,
+    drums: List.filled(drum_count, Drum.at_home()),
+  }
 }
 
 // Starts a change. Each target is a place, counted from home.
 pub fn Controller.aim(edit self, targets: [u8]) {
   require targets.size == @drums.size
-  proved require every target in targets { target < @card_count }
+  proved require every number, target in targets { target < @card_counts.at(number) }
   claim @drums.size == targets.size
   claim every number, drum in @drums {
     drum.target == targets[number] and drum.is_seeking == (old @drums)[number].is_seeking
@@ -69,7 +80,7 @@ pub fn Controller.aim(edit self, targets: [u8]) {
 
     edit drum = @drums[number]
     drum.aim(targets[number])
-    @flaps_left += drum.flaps_left(@card_count)
+    @flaps_left += drum.flaps_left(@card_counts.at(number))
     if not drum.is_settled() { @queue.push(u32(number)) }
   }
 }
@@ -105,14 +116,14 @@ pub fn Controller.tick(edit self) {
 
   // Only the drums that are pulsed change, and they're a choice that doesn't delay the message.
   claim every number, drum in old @drums { @pulsed.has(u32(number)) or @drums[number] == drum }
-  spec left = flaps_needed(old @drums, old @card_count)
+  spec left = flaps_needed(old @drums, old @card_counts)
   claim wastes_nothing(left, @pulsed, @motor_limit)
   claim (@pulsed.size == 0) == old @is_complete()
 
   waiting = max(@queue.size - @motor_limit, 0)
 
   // No drum is urgent while the end is over a turn away, so most ticks don't look at those waiting.
-  if waiting > 0 and @flaps_left <= @card_count * @motor_limit { @power_urgent_drums(waiting) }
+  if waiting > 0 and @flaps_left <= @most_cards * @motor_limit { @power_urgent_drums(waiting) }
 
   prove every slot in 0..waiting { left[@queue[slot]] < change_ticks(left, @motor_limit) }
   spec lined_up = @queue
@@ -122,7 +133,7 @@ pub fn Controller.tick(edit self) {
     invariant @pulsed.size == lined_up.size - slot
     invariant every at, pulsed in @pulsed { pulsed == lined_up[lined_up.size - 1 - at] }
     invariant every done in slot..lined_up.size { @pulsed.has(lined_up[done]) }
-    invariant @flaps_left == flaps_needed(@drums, @card_count).sum()
+    invariant @flaps_left == flaps_needed(@drums, @card_counts).sum()
     invariant every later in 0..slot { not @pulsed.has(@queue[later]) }
     invariant every other, was in old @drums { @pulsed.has(u32(other)) or @drums[other] == was }
     invariant every other, was in old @drums {
@@ -133,8 +144,9 @@ pub fn Controller.tick(edit self) {
     @pulsed = proof_only(@pulsed + [number])
     edit drum = @drums[number]
     earlier = drum
-    drum.count_pulse(Motors.pulse(number), @card_count)
-    @flaps_left += drum.flaps_left(@card_count) - earlier.flaps_left(@card_count)
+    card_count = @card_counts.at(number)
+    drum.count_pulse(Motors.pulse(number), card_count)
+    @flaps_left += drum.flaps_left(card_count) - earlier.flaps_left(card_count)
     if drum.is_seeking and not earlier.is_seeking { @slips_detected += 1 }
     if drum.is_settled() { _ = @queue.swap_remove(slot) }
   }
@@ -147,7 +159,7 @@ fn Controller.power_urgent_drums(edit self, waiting: Int) {
   claim never panics
   claim identical(self, Controller { ..old self, queue: @queue }) and @queue.size == old @queue.size
 
-  spec left = flaps_needed(old @drums, old @card_count)
+  spec left = flaps_needed(old @drums, old @card_counts)
   claim every slot in 0..waiting { left[@queue[slot]] < change_ticks(left, @motor_limit) }
 
   var longest = 0
@@ -185,4 +197,7 @@ fn Controller.power_urgent_drums(edit self, waiting: Int) {
   }
 }
 
-fn Controller.flaps_left_at(self, slot: Int) -> Int { @drums[@queue[slot]].flaps_left(@card_count) }
+fn Controller.flaps_left_at(self, slot: Int) -> Int {
+  number = @queue[slot]
+  @drums[number].flaps_left(@card_counts.at(number))
+}

@@ -1,15 +1,21 @@
 import ./helpers { FewMotors, Word }
+import ./layout { Layout }
 
 const cards = 6
 
-// Drums of six cards, which miss a flap at each pulse whose number is listed.
-type FakeMotors { places: List<u8>, misses: List<u8> = [], pulsed: List<DrumNumber> = [] }
+// Drums that miss a flap at each pulse whose number is listed.
+type FakeMotors {
+  sizes: List<CardCount>,
+  places: List<u8>,
+  misses: List<u8> = [],
+  pulsed: List<DrumNumber> = [],
+}
 
 FakeMotors is Motors {
   fn pulse(edit self, drum: DrumNumber) -> Bool {
     @pulsed.push(drum)
     if @misses.any(miss => miss == @pulsed.size) { return false }
-    @places[drum] = (@places[drum] + 1) % cards
+    @places[drum] = u8((Int(@places[drum]) + 1) % @sizes[drum])
     @places[drum] == 0
   }
 }
@@ -18,8 +24,21 @@ type Rig { controller: Controller, motors: FakeMotors }
 
 fn Rig.new(drum_count: Int, limit: Int, misses: [u8] = []) -> Rig {
   Rig {
-    controller: Controller.new(drum_count, cards, limit),
-    motors: FakeMotors { places: List.filled(drum_count, u8(0)), misses },
+    controller: Controller.new(drum_count, ByKind.uniform(cards), limit),
+    motors: FakeMotors {
+      sizes: List.filled(drum_count, cards),
+      places: List.filled(drum_count, u8(0)),
+      misses,
+    },
+  }
+}
+
+// Each drum is of a kind of its own.
+fn Rig.mixed(sizes: [CardCount], limit: Int, misses: [u8] = []) -> Rig {
+  layout = Layout.parse("abcde"[..sizes.size])
+  Rig {
+    controller: Controller.new(sizes.size, ByKind(layout, sizes), limit),
+    motors: FakeMotors { sizes, places: List.filled(sizes.size, u8(0)), misses },
   }
 }
 
@@ -86,4 +105,40 @@ test "whatever has slipped, sending every drum home puts it there" (
   _ = rig.show([0; 5])
   expect rig.motors.places == [0; 5]
   expect rig.controller.flaps_left == 0
+}
+
+test "each drum looks for home after a turn of its own" {
+  // The small drum misses its first flap, and the large one its second.
+  var rig = Rig.mixed([3, 9], 1, misses: [1, 4])
+  _ = rig.show([2, 2])
+  expect rig.motors.places == [1, 1] and rig.controller.slips_detected == 0
+
+  expect rig.show([1, 4]).size == 3 + 2
+  expect rig.motors.places == [1, 3] and rig.controller.slips_detected == 1
+
+  expect rig.show([1, 1]).size == 7
+  expect rig.motors.places == [1, 1] and rig.controller.slips_detected == 2
+}
+
+test "a large drum isn't kept waiting behind small ones" {
+  var rig = Rig.mixed([2, 2, 2, 256], 2)
+  expect rig.show([1, 1, 1, 255]).size == 255
+}
+
+test "drums of any sizes take the fewest ticks possible" (
+  sizes: [CardCount; 5],
+  changes: [[u8; 5]; 3],
+  limit: FewMotors,
+) {
+  var rig = Rig.mixed(sizes, limit)
+  for change in changes {
+    targets = List.filled_by(5, drum => u8(Int(change[drum]) % sizes[drum]))
+    journeys = List.filled_by(
+      5,
+      drum => (Int(targets[drum]) - rig.motors.places[drum]).floor_mod(sizes[drum]),
+    )
+    ticks = rig.show(targets).size
+    expect ticks == journeys.max() or (ticks - 1) * limit < journeys.sum()
+    expect rig.motors.places == targets
+  }
 }

@@ -1,6 +1,7 @@
 // The simulated hardware: drums that sometimes miss a flap, and their home sensors.
 import random
 import ./controller { DrumNumber, Motors }
+import ./layout { ByKind }
 import ./order { CardCount }
 import ./sample { DrumCount }
 
@@ -10,7 +11,7 @@ pub type SlipRate = F64 where 0.0 <= it < 1.0, "must be at least 0, and below 1"
 pub data Faults { slip_rate: SlipRate = 0.0, seed: Int = 1 }
 
 pub type Mechanism {
-  pub readonly card_count: CardCount,
+  pub readonly card_counts: ByKind<CardCount>,
   pub readonly slip_rate: SlipRate,
   rng: random.Rng,
   pub readonly places: List<u8>,                // Where each drum really is, counted from home.
@@ -21,9 +22,13 @@ pub type Mechanism {
 }
   claim @has_slipped.size == @places.size
 
-pub fn Mechanism.new(drum_count: DrumCount, card_count: CardCount, faults: Faults) -> Mechanism {
+pub fn Mechanism.new(
+  drum_count: DrumCount,
+  card_counts: ByKind<CardCount>,
+  faults: Faults,
+) -> Mechanism {
   Mechanism {
-    card_count,
+    card_counts,
     slip_rate: faults.slip_rate,
     rng: random.new(faults.seed),
     places: List.filled(drum_count, u8(0)),
@@ -38,13 +43,15 @@ pub fn Mechanism.begin_tick(edit self) {
 
 pub Mechanism is Motors {
   fn pulse(edit self, drum: DrumNumber) -> Bool {
+    spec card_count = old @card_counts.at(drum)
+
     // Only the drum that's powered moves, and only forward by one card.
     claim every number, place in old @places {
-      @places[number] == place or (number == drum and @places[number] == (place + 1) % @card_count)
+      @places[number] == place or (number == drum and @places[number] == (place + 1) % card_count)
     }
 
     // A drum has slipped from when a pulse fails to move it until its sensor next fires.
-    claim if @card_count > 1 {
+    claim if card_count > 1 {
       @has_slipped == (old @has_slipped).with_item_at(
         drum,
         @places[drum] == (old @places)[drum] or ((old @has_slipped)[drum] and not result),
@@ -57,7 +64,7 @@ pub Mechanism is Motors {
     @powered.push(drum)
     is_missed = @rng.chance(@slip_rate)
     @missed += Int(is_missed)
-    saw_home = turn(edit @places[drum], is_missed, @card_count)
+    saw_home = turn(edit @places[drum], is_missed, @card_counts.at(drum))
     @has_slipped = proof_only(
       @has_slipped.with_item_at(drum, is_missed or (@has_slipped[drum] and not saw_home))
     )

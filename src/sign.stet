@@ -1,5 +1,6 @@
 // A whole simulated sign: the controller wired to the mechanism, and watched from outside.
 import ./controller { Controller, Motors, flaps_needed }
+import ./layout { ByKind }
 import ./mechanism { Faults, Mechanism }
 import ./order { Card, Order, blank }
 import ./sample { DrumCount }
@@ -11,7 +12,8 @@ pub type Sign {
   pub readonly controller: Controller,
   pub readonly mechanism: Mechanism,
 }
-  claim @controller.card_count == @order.size and @mechanism.card_count == @order.size
+  claim @controller.card_counts == ByKind.uniform(@order.size)
+  claim @mechanism.card_counts == @controller.card_counts
   claim @controller.drums.size == @mechanism.places.size <= 1 << 32
   // The mechanism never has more motors running than the limit.
   claim @mechanism.powered.size <= @controller.motor_limit
@@ -42,10 +44,11 @@ pub fn Sign.new(order: Order, drum_count: DrumCount, motors: MotorLimit, faults:
   claim result.mechanism.slip_rate == faults.slip_rate
   claim result.is_in_step() and every card in result.showing() { card == blank }
 
+  card_counts = ByKind.uniform(order.size)
   Sign {
     order,
-    controller: Controller.new(drum_count, order.size, motors),
-    mechanism: Mechanism.new(drum_count, order.size, faults),
+    controller: Controller.new(drum_count, card_counts, motors),
+    mechanism: Mechanism.new(drum_count, card_counts, faults),
   }
 }
 
@@ -177,7 +180,9 @@ pub spec fn Sign.is_in_step(self) -> Bool {
   every has_slipped in @mechanism.has_slipped { not has_slipped }
 }
 
-spec fn Sign.flaps_needed(self) -> [Int] { flaps_needed(@controller.drums, @order.size) }
+spec fn Sign.flaps_needed(self) -> [Int] {
+  flaps_needed(@controller.drums, @controller.card_counts)
+}
 
 spec fn Sign.ticks_left(self) -> Int { change_ticks(@flaps_needed(), @controller.motor_limit) }
 
