@@ -1,10 +1,9 @@
 import ./helpers { FewMotors, Page, Side, page_sample, small_drum }
 import ./mechanism { Faults }
-import ./order { Order }
 
 test "a narrow character is padded to the width of a wide one" {
   sample = Sample.parse("東京\nA\n---")
-  var sign = Sign.new(Order.original(sample.alphabet.size()), sample.drum_count, 1, Faults {})
+  var sign = Sign.new(sample.original_orders(), sample.drum_count, 1, Faults {})
   _ = sign.show(sample.messages()[0], (_, _) => {})
   expect still(sign, sample) == "┌──────┐\n│ 東京 │\n│ A    │\n└──────┘\n"
   expect size(sample) == (8, 4)
@@ -12,7 +11,7 @@ test "a narrow character is padded to the width of a wide one" {
 
 test "each mark is in its own drum's row and column" {
   sample = Sample.parse("  A\nA\n\n A\n---")
-  var sign = Sign.new(Order.original(sample.alphabet.size()), sample.drum_count, 3, Faults {})
+  var sign = Sign.new(sample.original_orders(), sample.drum_count, 3, Faults {})
   _ = sign.show(sample.messages()[0], (_, _) => {})
   expected = """
     ┌─────┐
@@ -34,7 +33,8 @@ test "on a sign of any shape, the cards and the marks are those of each drum" (
   seed: Int,
 ) {
   sample = page_sample(pages, rows, columns)
-  var sign = Sign.new(Order.original(6), sample.drum_count, motors, Faults { slip_rate: 0.3, seed })
+  var sign =
+    Sign.new(sample.original_orders(), sample.drum_count, motors, Faults { slip_rate: 0.3, seed })
   for message in sample.messages() {
     _ = sign.show(message, (now, _) => {
       drawn = with_motors(now, sample)

@@ -1,5 +1,7 @@
 // Small worlds for generated tests, in which drums often want the same cards and the same motors.
 import ./alphabet { Alphabet }
+import ./layout { ByKind }
+import ./order { CardCount, Order, Orders }
 import ./sample { Sample }
 
 pub type Letter = Int where 0 <= it < 6
@@ -9,6 +11,9 @@ pub type Side = Int where 1 <= it <= 5
 pub type FewMotors = Int where 1 <= it <= 6
 
 pub const small_drum = " ABCDE"
+
+// The original order for a sign whose drums are all alike.
+pub fn drums_of(cards: CardCount) -> Orders { ByKind.uniform(Order.original(cards)) }
 
 pub fn spell(word: Word) -> Text { word.map(letter => "{Char(small_drum[letter])}").join("") }
 

@@ -6,7 +6,6 @@ import tasks
 import ./alphabet { Alphabet }
 import ./frame
 import ./mechanism { Faults, Mechanism, SlipRate }
-import ./order { Order }
 import ./planner
 import ./report
 import ./sample { Sample }
@@ -58,12 +57,12 @@ claim before report.comparison(sample, chosen, motors) {
 }
 
 spec fn is_built_for(sign: Sign, sample: Sample, options: Options) -> Bool {
-  original = Order.original(sample.alphabet.size())
-  sign.order == (if options.keep_order { original } else { planner.plan(sample, options.motors) })
-    and sign.order.size == original.size
+  original = sample.original_orders()
+  sign.orders == (if options.keep_order { original } else { planner.plan(sample, options.motors) })
+    and sample.has_cards_of(sign.orders)
     and sign.controller.motor_limit == options.motors
     and sign.mechanism.slip_rate == options.slip_rate
-    and total_ticks(sign.order, sample.screens, options.motors)
+    and total_ticks(sign.orders, sample.screens, options.motors)
       <= total_ticks(original, sample.screens, options.motors)
 }
 
@@ -94,14 +93,14 @@ fn print_plan(sample: Sample, motors: MotorLimit) {
 fn build_sign(sample: Sample, options: Options) -> Sign {
   claim is_built_for(result, sample, options)
 
-  order = if options.keep_order {
-    Order.original(sample.alphabet.size())
+  orders = if options.keep_order {
+    sample.original_orders()
   } else {
     planner.plan(sample, options.motors)
   }
 
   faults = Faults { slip_rate: options.slip_rate, seed: options.seed }
-  Sign.new(order, sample.drum_count, options.motors, faults)
+  Sign.new(orders, sample.drum_count, options.motors, faults)
 }
 
 fn print_run(sample: Sample, options: Options, frames: FrameInterval?) {

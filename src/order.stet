@@ -1,4 +1,5 @@
 // The order of the cards around a drum. It's a ring, so only the distances between cards matter.
+import ./layout { ByKind }
 
 pub const max_cards = 256  // A card and a place on a drum each have to fit in a byte.
 
@@ -18,6 +19,9 @@ pub type Order {
   // Each card is at exactly one place, and each place has exactly one card.
   claim every card in 0..@size { @places[card] < @size and @cards[@places[card]] == card }
   claim every place in 0..@size { @cards[place] < @size and @places[@cards[place]] == place }
+
+// A sign has an order for each kind of drum.
+pub type Orders = ByKind<Order>
 
 pub fn Order.original(size: CardCount) -> Order {
   claim result.size == size

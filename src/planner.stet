@@ -1,32 +1,33 @@
 // Improves the order of the cards by local swaps, until no swap helps.
-import ./order { Card, Order }
+import ./layout { ByKind }
+import ./order { Card, Order, Orders }
 import ./sample { Sample }
 import ./scoring
 import ./timing { Effort, MotorLimit, sample_effort, total_ticks }
 
-pub fn plan(sample: Sample, motors: MotorLimit) -> Order {
-  spec original = Order.original(sample.alphabet.size())
-  claim result.size == original.size
+pub fn plan(sample: Sample, motors: MotorLimit) -> Orders {
+  spec original = sample.original_orders()
+  claim sample.has_cards_of(result)
   claim total_ticks(result, sample.screens, motors) <= total_ticks(original, sample.screens, motors)
 
   var best = Order.original(sample.alphabet.size())
-  var least = sample_effort(best, sample, motors)
+  var least = sample_effort(ByKind.uniform(best), sample, motors)
   var card = 0, fruitless_cards = 0
   while fruitless_cards < best.size {
-    invariant best.size == original.size
-    invariant least.ticks == total_ticks(best, sample.screens, motors)
+    invariant best.size == sample.alphabet.size()
+    invariant least.ticks == total_ticks(ByKind.uniform(best), sample.screens, motors)
 
     fruitless_cards += 1
     if propose(best, u8(card), sample, motors, least) is some(proposal) {
       // The vector code only proposes. It's the proved timing that decides.
-      effort = sample_effort(proposal, sample, motors)
+      effort = sample_effort(ByKind.uniform(proposal), sample, motors)
       if effort.rank() < least.rank() { (best, least, fruitless_cards) = (proposal, effort, 0) }
     }
 
     card = (card + 1) % best.size
   }
 
-  best
+  ByKind.uniform(best)
 }
 
 // Returns the best order that moving this card can reach, if it beats `least`.

@@ -1,5 +1,5 @@
 import ./alphabet { Alphabet }
-import ./helpers { FewMotors, Word, small_drum, small_sample, spell }
+import ./helpers { FewMotors, Word, drums_of, small_drum, small_sample, spell }
 
 // Times the words a tick at a time, always powering the drums that have farthest to go.
 fn model_ticks(drum: Str, words: [Word], motors: Int) -> Int {
@@ -29,23 +29,23 @@ fn model_flaps(drum: Str, from: u8, to: u8) -> Int {
 
 test "a countdown reverses the drum" {
   sample = Sample.parse("5\n4\n3\n2\n1", Alphabet.parse("12345"))
-  expect sample.alphabet.spell(plan(sample, 1).from_home()) == " 54321"
+  expect sample.alphabet.spell(plan(sample, 1).items[0].from_home()) == " 54321"
 }
 
 test "an order that can't be beaten is left alone" {
-  expect plan(Sample.parse("A\nB\nC"), 1) == Order.original(37)
+  expect plan(Sample.parse("A\nB\nC"), 1) == drums_of(37)
 }
 
 test "of two orders that take the same time, the one that drops fewer flaps is chosen" {
   // A change to three different cards takes three ticks in any order.
   sample = Sample.parse("ABCCC", Alphabet.parse("ABC"))
-  expect sample_effort(Order.original(4), sample, 5) == Effort { ticks: 3, flaps: 12 }
+  expect sample_effort(drums_of(4), sample, 5) == Effort { ticks: 3, flaps: 12 }
   expect sample_effort(plan(sample, 5), sample, 5) == Effort { ticks: 3, flaps: 8 }
 }
 
 test "drums of one or two cards have only one order" {
-  expect plan(Sample.parse(" ", Alphabet.parse("")), 1).from_home() == [0]
-  expect plan(Sample.parse("X", Alphabet.parse("X")), 1).from_home() == [0, 1]
+  expect plan(Sample.parse(" ", Alphabet.parse("")), 1).items[0].from_home() == [0]
+  expect plan(Sample.parse("X", Alphabet.parse("X")), 1).items[0].from_home() == [0, 1]
 }
 
 test "by a model's clock, the plan is no slower, and no swap would speed it up" (
@@ -54,7 +54,7 @@ test "by a model's clock, the plan is no slower, and no swap would speed it up" 
 ) {
   sample = small_sample(words)
   chosen = plan(sample, motors)
-  drum = sample.alphabet.spell(chosen.from_home())
+  drum = sample.alphabet.spell(chosen.items[0].from_home())
   expect drum.bytes.sorted() == small_drum.bytes
 
   ticks = model_ticks(drum, words, motors)

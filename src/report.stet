@@ -3,7 +3,7 @@ import shlex
 import unicode
 import ./clatter { Clatter }
 import ./frame
-import ./order { Card, Order }
+import ./order { Card, Order, Orders }
 import ./sample { Sample }
 import ./sign { Change, Sign }
 import ./timing { MotorLimit, sample_effort, tick_time, total_ticks }
@@ -15,11 +15,16 @@ pub fn heading(sample: Sample, motors: MotorLimit) -> Text {
   "{messages} on {sample.rows()} x {sample.columns} drums of {cards}, with power for {power}\n"
 }
 
-pub fn comparison(sample: Sample, chosen: Order, motors: MotorLimit) -> Text {
+pub fn comparison(sample: Sample, chosen: Orders, motors: MotorLimit) -> Text {
   var rows: List<List<Text>> = [["", "time", "flaps", "cards after the blank"]]
-  for (name, order) in [("original", Order.original(chosen.size)), ("chosen", chosen)] {
-    effort = sample_effort(order, sample, motors)
-    rows.push([name, seconds(effort.ticks), effort.flaps.with_commas(), cards(sample, order)])
+  for (name, orders) in [("original", sample.original_orders()), ("chosen", chosen)] {
+    effort = sample_effort(orders, sample, motors)
+    rows.push([
+      name,
+      seconds(effort.ticks),
+      effort.flaps.with_commas(),
+      cards(sample, orders.items[0]),
+    ])
   }
 
   unicode.format_table(rows, [:left, :right, :right])
@@ -28,28 +33,28 @@ pub fn comparison(sample: Sample, chosen: Order, motors: MotorLimit) -> Text {
 // Shows each message on the sign, and writes what happened as it goes.
 pub fn simulation<E>(edit sign: Sign, sample: Sample, ticks_per_frame: Int?, write: fn(Str) fails E)
     fails E {
-  proved require sign.order.size == sample.alphabet.size()
+  proved require sample.has_cards_of(sign.orders)
   proved require sign.is_in_step() and sign.showing() == sample.screens[0]
 
   // With no faults, the run takes the time that was planned for the sample, and no card is wrong.
   spec is_faultless = old sign.mechanism.slip_rate == 0.0
-  spec order = old sign.order
+  spec orders = old sign.orders
   spec motors = old sign.controller.motor_limit
   claim before summary(ticks, wrong) {
     if is_faultless {
-      ticks == total_ticks(order, sample.screens, motors) and wrong == 0
+      ticks == total_ticks(orders, sample.screens, motors) and wrong == 0
     }
   }
 
   write(heading(sample, sign.controller.motor_limit))
-  write("cards after the blank: {cards(sample, sign.order)}\n")
+  write("cards after the blank: {cards(sample, sign.orders.items[0])}\n")
   var elapsed = 0, wrong_messages = 0
   for index, message in sample.messages() {
     invariant if is_faultless {
       sign.is_in_step()
         and sign.showing() == sample.screens[index]
         and wrong_messages == 0
-        and elapsed == total_ticks(order, sample.screens[..=index], motors)
+        and elapsed == total_ticks(orders, sample.screens[..=index], motors)
     }
 
     var clatter = Clatter.new()

@@ -23,7 +23,8 @@ test "the slips that are named are just where a settled frame differs from its m
   seed: Int,
 ) {
   sample = page_sample(pages, rows, columns)
-  var sign = Sign.new(Order.original(6), sample.drum_count, motors, Faults { slip_rate: 0.1, seed })
+  var sign =
+    Sign.new(sample.original_orders(), sample.drum_count, motors, Faults { slip_rate: 0.1, seed })
   var report = ""
   simulation(edit sign, sample, none, text => report.add(text))
 
@@ -54,7 +55,7 @@ test "the slips that are named are just where a settled frame differs from its m
 test "a change that takes hours doesn't fill the memory" {
   sample = Sample.parse("9".repeat(10_000))
   last_line = tasks.isolated(limits: tasks.Limits { memory: 512 << 10 }, () => {
-    var sign = Sign.new(Order.original(37), sample.drum_count, 1, Faults {}), last = ""
+    var sign = Sign.new(sample.original_orders(), sample.drum_count, 1, Faults {}), last = ""
     simulation(edit sign, sample, none, text => { last = text })
     last
   })
@@ -74,7 +75,8 @@ test "however long a run takes, its memory depends only on the drums" (
   sample = Sample.parse("9".repeat(drums) + "\n\n")
   slip_rate = max(1.0 - F64(37 * drums / min(motors, drums)) / 100_000.0, 0.0)
   last_line = tasks.isolated(limits: tasks.Limits { memory: (128 << 10) + 32 * drums }, () => {
-    var sign = Sign.new(Order.original(37), drums, motors, Faults { slip_rate, seed }), last = ""
+    var sign = Sign.new(sample.original_orders(), drums, motors, Faults { slip_rate, seed })
+    var last = ""
     simulation(edit sign, sample, if has_frames { 1000 } else { none }, text => { last = text })
     last
   })

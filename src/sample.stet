@@ -3,7 +3,8 @@ part proofs/sample
 
 import unicode
 import ./alphabet { Alphabet, BadCharacter, fits_a_card }
-import ./order { Card, blank }
+import ./layout { ByKind }
+import ./order { Card, Order, Orders, blank }
 
 const separator = "---"
 
@@ -126,6 +127,13 @@ fn lay_out(
 pub fn Sample.messages(self) -> [List<Card>] { @screens[1..] }
 
 pub fn Sample.rows(self) -> Int { @drum_count / @columns }
+
+pub fn Sample.original_orders(self) -> Orders { ByKind.uniform(Order.original(@alphabet.size())) }
+
+// Each drum's order has just the cards of that drum.
+pub spec fn Sample.has_cards_of(self, orders: Orders) -> Bool {
+  orders.layout == @original_orders().layout and orders.items[0].size == @alphabet.size()
+}
 
 // Each line is a message, unless there are separators, which make it a row of one.
 fn split_messages(text: Str) -> List<List<Row>> {

@@ -1,5 +1,6 @@
 import random
 import ./alphabet { Alphabet }
+import ./layout { ByKind }
 import ./timing { sample_effort }
 
 fn alphabet_of(cards: CardCount) -> Alphabet {
@@ -30,7 +31,8 @@ fn expect_plain_efforts(
     orders.push(order)
   }
 
-  expect efforts(orders, sample, motors) == orders.map(each => sample_effort(each, sample, motors))
+  expect efforts(orders, sample, motors)
+    == orders.map(each => sample_effort(ByKind.uniform(each), sample, motors))
 }
 
 test "each lane gives the plain answer" (

@@ -1,31 +1,31 @@
 // A whole simulated sign: the controller wired to the mechanism, and watched from outside.
 import ./controller { Controller, Motors, flaps_needed }
-import ./layout { ByKind }
 import ./mechanism { Faults, Mechanism }
-import ./order { Card, Order, blank }
+import ./order { Card, Orders, blank }
 import ./sample { DrumCount }
 import ./schedule { saves_one_tick, wastes_nothing }
 import ./timing { MotorLimit, change_ticks, journeys }
 
 pub type Sign {
-  pub readonly order: Order,
+  pub readonly orders: Orders,
   pub readonly controller: Controller,
   pub readonly mechanism: Mechanism,
 }
-  claim @controller.card_counts == ByKind.uniform(@order.size)
+  claim @controller.card_counts.layout == @orders.layout
+  claim every kind, order in @orders.items { @controller.card_counts.items[kind] == order.size }
   claim @mechanism.card_counts == @controller.card_counts
   claim @controller.drums.size == @mechanism.places.size <= 1 << 32
   // The mechanism never has more motors running than the limit.
   claim @mechanism.powered.size <= @controller.motor_limit
   // No drum is ahead of its count, and only a missed flap makes a count wrong or raises an alarm.
   claim every number, drum in @controller.drums {
-    @mechanism.places[number] <= drum.counted < @order.size
+    @mechanism.places[number] <= drum.counted < @orders.at(number).size
       and @mechanism.has_slipped[number]
         == (drum.is_seeking or @mechanism.places[number] != drum.counted)
   }
   // A sign keeps the cards, the power and the faults that it was built with.
   claim every method {
-    @order == old @order
+    @orders == old @orders
       and @controller.motor_limit == old @controller.motor_limit
       and identical(@mechanism.slip_rate, old @mechanism.slip_rate)
   }
@@ -39,14 +39,14 @@ pub data Change {
   slips_corrected: Int = 0,
 }
 
-pub fn Sign.new(order: Order, drum_count: DrumCount, motors: MotorLimit, faults: Faults) -> Sign {
-  claim result.order == order and result.controller.motor_limit == motors
+pub fn Sign.new(orders: Orders, drum_count: DrumCount, motors: MotorLimit, faults: Faults) -> Sign {
+  claim result.orders == orders and result.controller.motor_limit == motors
   claim result.mechanism.slip_rate == faults.slip_rate
   claim result.is_in_step() and every card in result.showing() { card == blank }
 
-  card_counts = ByKind.uniform(order.size)
+  card_counts = orders.map(order => order.size)
   Sign {
-    order,
+    orders,
     controller: Controller.new(drum_count, card_counts, motors),
     mechanism: Mechanism.new(drum_count, card_counts, faults),
   }
@@ -54,7 +54,7 @@ pub fn Sign.new(order: Order, drum_count: DrumCount, motors: MotorLimit, faults:
 
 // Runs until the message is complete. After each tick, `watch` gets the sign and the ticks so far.
 pub fn Sign.show<E>(edit self, message: [Card], watch: fn(Sign, Int) fails E) -> Change fails E {
-  proved require every card in message { card < @order.size }
+  proved require every number, card in message { card < @orders.at(number).size }
 
   // The limit holds in every tick of the change, and no pulse is sent outside those ticks.
   claim if succeeds {
@@ -66,7 +66,7 @@ pub fn Sign.show<E>(edit self, message: [Card], watch: fn(Sign, Int) fails E) ->
 
   claim if succeeds {
     every number, drum in @controller.drums {
-      not drum.is_seeking and drum.counted == @order.distance(blank, message[number])
+      not drum.is_seeking and drum.counted == @orders.at(number).distance(blank, message[number])
     }
   }
 
@@ -78,7 +78,7 @@ pub fn Sign.show<E>(edit self, message: [Card], watch: fn(Sign, Int) fails E) ->
   }
 
   // If no flap is missed, the sign shows exactly the message, in exactly the planned time.
-  spec distances = journeys(old @order, old @showing(), message)
+  spec distances = journeys(old @orders, old @showing(), message)
   spec planned = change_ticks(distances, old @controller.motor_limit)
   claim if succeeds and old @is_in_step() and result.missed_flaps == 0 {
     @is_in_step() and @showing() == message and result.ticks == planned
@@ -92,7 +92,9 @@ pub fn Sign.show<E>(edit self, message: [Card], watch: fn(Sign, Int) fails E) ->
 
   var change = Change {}
   slips_before = @controller.slips_detected
-  @controller.aim(message.map(card => u8(@order.distance(blank, card))))
+  @controller.aim(
+    List.filled_by(message.size, number => u8(@orders.at(number).distance(blank, message[number])))
+  )
   prove if old @is_in_step() { @flaps_needed() == distances }
   while not @controller.is_complete() {
     invariant change.missed_flaps >= 0 and Sign.tick.calls.size == change.ticks
@@ -139,7 +141,7 @@ fn Sign.tick(edit self) {
   claim every number, place in old @mechanism.places {
     @mechanism.places[number] == place
       or (@mechanism.powered.has(u32(number))
-        and @mechanism.places[number] == (place + 1) % @order.size)
+        and @mechanism.places[number] == (place + 1) % @orders.at(number).size)
   }
 
   // A drum stops seeking only when it's really at home.
@@ -153,8 +155,9 @@ fn Sign.tick(edit self) {
   claim if old @is_in_step() and @mechanism.missed == 0 { @is_in_step() }
   claim if old @is_in_step() and @mechanism.missed == 0 {
     every number, drum in old @controller.drums {
-      @controller.drums[number].flaps_left(@order.size)
-        == drum.flaps_left(@order.size) - if @mechanism.powered.has(u32(number)) { 1 } else { 0 }
+      @controller.drums[number].flaps_left(@orders.at(number).size)
+        == drum.flaps_left(@orders.at(number).size)
+          - if @mechanism.powered.has(u32(number)) { 1 } else { 0 }
     }
   }
 
@@ -169,7 +172,10 @@ fn Sign.tick(edit self) {
 
 // Returns the cards that a passer-by sees, which may not be the ones that the controller expects.
 pub fn Sign.showing(self) -> List<Card> {
-  @mechanism.places.map(place => @order.card_after(blank, place))
+  List.filled_by(
+    @mechanism.places.size,
+    number => @orders.at(number).card_after(blank, @mechanism.places[number]),
+  )
 }
 
 // Returns how many flaps fell in the latest tick.

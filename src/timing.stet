@@ -1,5 +1,5 @@
 // How long a sign takes to change when no flap is missed, worked out without simulating it.
-import ./order { Card, Order }
+import ./order { Card, Orders }
 import ./sample { Sample }
 
 // In one tick, each motor that's powered drops one flap.
@@ -29,16 +29,16 @@ pub fn fewest_ticks(longest: Int, flaps: Int, motors: MotorLimit) -> Int {
   max(longest, flaps.ceil_div(motors))
 }
 
-pub fn change_effort(order: Order, from: [Card], to: [Card], motors: MotorLimit) -> Effort {
+pub fn change_effort(orders: Orders, from: [Card], to: [Card], motors: MotorLimit) -> Effort {
   require from.size == to.size
-  claim result.ticks == change_ticks(journeys(order, from, to), motors)
+  claim result.ticks == change_ticks(journeys(orders, from, to), motors)
 
   var longest = 0, flaps = 0
   for drum in 0..from.size {
-    invariant flaps == journeys(order, from, to)[..drum].sum()
-    invariant longest == largest(journeys(order, from, to)[..drum])
+    invariant flaps == journeys(orders, from, to)[..drum].sum()
+    invariant longest == largest(journeys(orders, from, to)[..drum])
 
-    distance = order.distance(from[drum], to[drum])
+    distance = orders.at(drum).distance(from[drum], to[drum])
     longest = max(longest, distance)
     flaps += distance
   }
@@ -47,22 +47,22 @@ pub fn change_effort(order: Order, from: [Card], to: [Card], motors: MotorLimit)
 }
 
 // Returns the effort of showing each message in turn, starting from a blank sign.
-pub fn sample_effort(order: Order, sample: Sample, motors: MotorLimit) -> Effort {
-  claim result.ticks == total_ticks(order, sample.screens, motors)
+pub fn sample_effort(orders: Orders, sample: Sample, motors: MotorLimit) -> Effort {
+  claim result.ticks == total_ticks(orders, sample.screens, motors)
 
   var total = Effort {}
   for next in 1..sample.screens.size {
-    total.add(change_effort(order, sample.screens[next - 1], sample.screens[next], motors))
+    total.add(change_effort(orders, sample.screens[next - 1], sample.screens[next], motors))
   }
 
   total
 }
 
-pub spec fn total_ticks(order: Order, screens: [List<Card>], motors: MotorLimit) -> Int {
+pub spec fn total_ticks(orders: Orders, screens: [List<Card>], motors: MotorLimit) -> Int {
   if screens.size < 2 { return 0 }
   last = screens.size - 1
-  total_ticks(order, screens[..last], motors)
-    + change_ticks(journeys(order, screens[last - 1], screens[last]), motors)
+  total_ticks(orders, screens[..last], motors)
+    + change_ticks(journeys(orders, screens[last - 1], screens[last]), motors)
 }
 
 pub spec fn change_ticks(distances: [Int], motors: MotorLimit) -> Int {
@@ -70,8 +70,8 @@ pub spec fn change_ticks(distances: [Int], motors: MotorLimit) -> Int {
 }
 
 // How far each drum has to turn.
-pub spec fn journeys(order: Order, from: [Card], to: [Card]) -> [Int] {
-  range_list(0, min(from.size, to.size)).map(drum => order.distance(from[drum], to[drum]))
+pub spec fn journeys(orders: Orders, from: [Card], to: [Card]) -> [Int] {
+  range_list(0, min(from.size, to.size)).map(drum => orders.at(drum).distance(from[drum], to[drum]))
 }
 
 pub spec fn largest(distances: [Int]) -> Int {
