@@ -39,6 +39,8 @@ pub fn Alphabet.parse(after_blank: Str) -> Alphabet {
   alphabet
 }
 
+pub fn Alphabet.only_blank() -> Alphabet { Alphabet { characters: [' '] } }
+
 pub fn Alphabet.standard() -> Alphabet {
   Alphabet.parse("ABCDEFGHIJKLMNOPQRSTUVWXYZ0123456789") catch _ {
     panic("the standard drum is valid")
@@ -68,6 +70,9 @@ pub fn Alphabet.add(edit self, character: Char) -> Card {
   @characters.push(character)
   card
 }
+
+// Puts the cards after the blank in rising order of their codes.
+pub fn Alphabet.sort(edit self) { @characters[1..].sort() }
 
 pub fn Alphabet.spell(self, cards: [Card]) -> Text {
   var text = ""

@@ -26,13 +26,13 @@ pub fn size(sample: Sample) -> (Int, Int) {
   (sample.columns * card_width(sample) + 4, sample.rows() + 2)
 }
 
-// Every card is as wide as the widest character, so the frame keeps its shape as the drums turn.
+// Every card is as wide as the widest of any kind, so the frame keeps its shape as the drums turn.
 fn card_width(sample: Sample) -> Int {
-  if sample.alphabet.characters.any(character => unicode.char_width(character) == 2) {
-    2
-  } else {
-    1
-  }
+  is_wide = sample.alphabets.items.any(alphabet => {
+    alphabet.characters.any(character => unicode.char_width(character) == 2)
+  })
+
+  if is_wide { 2 } else { 1 }
 }
 
 fn card_lines(sign: Sign, sample: Sample) -> List<Text> {
@@ -40,10 +40,10 @@ fn card_lines(sign: Sign, sample: Sample) -> List<Text> {
   edge = "─".repeat(sample.columns * width + 2)
   cards = sign.showing()
   var lines: List<Text> = ["┌{edge}┐"]
-  for row in cards.chunks(sample.columns) {
+  for y, row in cards.chunks(sample.columns) {
     var line = "│ "
-    for card in row {
-      character = sample.alphabet.characters[card]
+    for x, card in row {
+      character = sample.alphabets.at(y * sample.columns + x).characters[card]
       line.push_char(character)
       if unicode.char_width(character) < width { line.push(' ') }
     }

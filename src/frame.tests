@@ -1,4 +1,4 @@
-import ./helpers { FewMotors, Page, Side, page_sample, small_drum }
+import ./helpers { FewMotors, Page, Side, page_sample, sample_on, small_drum }
 import ./mechanism { Faults }
 
 test "a narrow character is padded to the width of a wide one" {
@@ -7,6 +7,14 @@ test "a narrow character is padded to the width of a wide one" {
   _ = sign.show(sample.messages()[0], (_, _) => {})
   expect still(sign, sample) == "┌──────┐\n│ 東京 │\n│ A    │\n└──────┘\n"
   expect size(sample) == (8, 4)
+}
+
+test "each drum shows its own kind's card, as wide as the widest of any kind" {
+  sample = sample_on("ab/ba", "A1\n2B\n1\n---", [('b', "12東")])
+  var sign = Sign.new(sample.original_orders(), sample.drum_count, 1, Faults {})
+  _ = sign.show(sample.messages()[0], (_, _) => {})
+  expect still(sign, sample) == "┌──────┐\n│ A 1  │\n│ 2 B  │\n│ 1    │\n└──────┘\n"
+  expect size(sample) == (8, 5)
 }
 
 test "each mark is in its own drum's row and column" {

@@ -1,6 +1,6 @@
 // Small worlds for generated tests, in which drums often want the same cards and the same motors.
 import ./alphabet { Alphabet }
-import ./layout { ByKind }
+import ./layout { ByKind, Layout }
 import ./order { CardCount, Order, Orders }
 import ./sample { Sample }
 
@@ -31,4 +31,14 @@ pub fn page_sample(pages: [Page], rows: Side, columns: Side) -> Sample {
   }
 
   Sample.parse(text, Alphabet.parse(small_drum[1..]))
+}
+
+// `given` has the letter and the cards of each kind that's given.
+pub fn sample_on(layout_text: Str, text: Str, given: [(Char, Str)] = []) -> Sample {
+  layout = Layout.parse(layout_text)
+  cards = layout.letters.map(letter => {
+    given.first_where(kind => kind.0 == letter).map(kind => Alphabet.parse(kind.1))
+  })
+
+  Sample.parse_with_layout(text, ByKind(layout, cards))
 }

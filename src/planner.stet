@@ -10,11 +10,11 @@ pub fn plan(sample: Sample, motors: MotorLimit) -> Orders {
   claim sample.has_cards_of(result)
   claim total_ticks(result, sample.screens, motors) <= total_ticks(original, sample.screens, motors)
 
-  var best = Order.original(sample.alphabet.size())
+  var best = Order.original(sample.alphabets.items[0].size())
   var least = sample_effort(ByKind.uniform(best), sample, motors)
   var card = 0, fruitless_cards = 0
   while fruitless_cards < best.size {
-    invariant best.size == sample.alphabet.size()
+    invariant best.size == sample.alphabets.items[0].size()
     invariant least.ticks == total_ticks(ByKind.uniform(best), sample.screens, motors)
 
     fruitless_cards += 1

@@ -29,7 +29,7 @@ fn model_flaps(drum: Str, from: u8, to: u8) -> Int {
 
 test "a countdown reverses the drum" {
   sample = Sample.parse("5\n4\n3\n2\n1", Alphabet.parse("12345"))
-  expect sample.alphabet.spell(plan(sample, 1).items[0].from_home()) == " 54321"
+  expect sample.alphabets.items[0].spell(plan(sample, 1).items[0].from_home()) == " 54321"
 }
 
 test "an order that can't be beaten is left alone" {
@@ -54,7 +54,7 @@ test "by a model's clock, the plan is no slower, and no swap would speed it up" 
 ) {
   sample = small_sample(words)
   chosen = plan(sample, motors)
-  drum = sample.alphabet.spell(chosen.items[0].from_home())
+  drum = sample.alphabets.items[0].spell(chosen.items[0].from_home())
   expect drum.bytes.sorted() == small_drum.bytes
 
   ticks = model_ticks(drum, words, motors)

@@ -10,7 +10,7 @@ import ./timing { MotorLimit, sample_effort, tick_time, total_ticks }
 
 pub fn heading(sample: Sample, motors: MotorLimit) -> Text {
   messages = sample.messages().size.with_noun("message", "messages")
-  cards = sample.alphabet.size().with_noun("card", "cards")
+  cards = sample.alphabets.items[0].size().with_noun("card", "cards")
   power = motors.with_noun("motor", "motors")
   "{messages} on {sample.rows()} x {sample.columns} drums of {cards}, with power for {power}\n"
 }
@@ -95,14 +95,15 @@ fn write_wrong_cards<E>(sample: Sample, showing: [Card], message: [Card], write:
   for drum, card in showing {
     if card == message[drum] { continue }
     (row, column) = (drum / sample.columns + 1, drum % sample.columns + 1)
-    (shown, wanted) = (sample.alphabet.characters[card], sample.alphabet.characters[message[drum]])
+    characters = sample.alphabets.at(drum).characters
+    (shown, wanted) = (characters[card], characters[message[drum]])
     write("undetected slip: row {row}, column {column} shows '{shown}' for '{wanted}'\n")
   }
 }
 
 // The cards are quoted if a shell needs that, so that they can be pasted after `--drum=`.
 fn cards(sample: Sample, order: Order) -> Text {
-  shlex.quote(sample.alphabet.list(order.from_home()[1..]))
+  shlex.quote(sample.alphabets.items[0].list(order.from_home()[1..]))
 }
 
 fn seconds(ticks: Int) -> Text { "{(tick_time * ticks).float_seconds().to_fixed(2)} s" }

@@ -1,5 +1,5 @@
 import tasks
-import ./helpers { FewMotors, Page, Side, page_sample, spell }
+import ./helpers { FewMotors, Page, Side, page_sample, sample_on, spell }
 import ./mechanism { Faults }
 
 test "an undetected slip is named by its row and column" {
@@ -12,6 +12,13 @@ test "an undetected slip is named by its row and column" {
   var text = ""
   write_wrong_cards(sample, sample.messages()[1], sample.messages()[0], line => text.add(line))
   expect text == expected
+}
+
+test "an undetected slip is spelled with its own kind's cards" {
+  sample = sample_on("pd", "A1\nA2")
+  var text = ""
+  write_wrong_cards(sample, sample.messages()[0], sample.messages()[1], line => text.add(line))
+  expect text == "undetected slip: row 1, column 2 shows '1' for '2'\n"
 }
 
 // This reads only the report, as a sign maker would.

@@ -1,17 +1,19 @@
-// Reads the sign maker's messages, and lays them out on the smallest sign that fits them all.
+// Reads the sign maker's messages, and lays them out on the sign that a layout describes, or else
+// on the smallest that fits them all.
 part proofs/sample
 
 import unicode
 import ./alphabet { Alphabet, BadCharacter, fits_a_card }
-import ./layout { ByKind }
-import ./order { Card, Order, Orders, blank }
+import ./layout { ByKind, Kind, Layout }
+import ./order { Card, Order, Orders, blank, max_cards }
 
 const separator = "---"
 
 pub type DrumCount = Int where 1 <= it <= 1 << 32  // A drum's number has to fit in four bytes.
 
 pub type Sample {
-  pub readonly alphabet: Alphabet,
+  pub readonly alphabets: ByKind<Alphabet>,
+  pub readonly has_layout: Bool = false,  // Without one, the only kind has no name for the user.
   pub readonly drum_count: DrumCount,
   pub readonly columns: DrumCount,
   // The card on each drum, row by row: first for the blank sign, and then for each message.
@@ -19,18 +21,31 @@ pub type Sample {
 }
   claim @screens.size >= 1 and every card in @screens[0] { card == blank }
   claim every screen in @screens { screen.size == @drum_count }
-  // No message needs a card that the drums lack.
+  // No message needs a card that its drum lacks.
   claim every screen in @screens {
-    every card in screen { card < @alphabet.size() }
+    every drum, card in screen { card < @alphabets.at(drum).size() }
   }
 
-pub type BadSample = empty | too_large | character(line_number: Int, problem: BadCharacter)
+pub type BadSample =
+  | empty
+  | too_large
+  | too_wide(line_number: Int, columns: Int)
+  | character(line_number: Int, problem: BadCharacter)
+  | not_on_kind(line_number: Int, column: Int, character: Char, letter: Char)
+  | kind_is_full(line_number: Int, column: Int, character: Char, letter: Char)
 
 pub fn BadSample.message(self) -> Text {
   match self {
     :empty => "there are no messages"
     :too_large => "the sign would need more than 2^32 drums"
+    :too_wide(line_number, columns) =>
+      "line {line_number}: it's longer than the layout's {columns.with_noun("column")}"
     :character(line_number, problem) => "line {line_number}: {problem.message()}"
+    :not_on_kind(line_number, column, character, letter) =>
+      "line {line_number}, column {column}: '{character}' isn't on kind {letter}"
+    :kind_is_full(line_number, column, character, letter) =>
+      "line {line_number}, column {column}: there's no room for '{character}' on kind {letter}, "
+        + "as a drum holds {max_cards} cards"
   }
 }
 
@@ -38,17 +53,45 @@ type Row { line_number: Int, characters: List<Char> }
 
 // With no `drum`, this uses the standard one, and adds any other characters as they appear.
 pub fn Sample.parse(text: Str, drum: Alphabet? = none) -> Sample {
-  // There's a screen for each message, which spells it from the top left and is otherwise blank.
-  claim if succeeds and split_messages(text) returns messages {
-    result.screens.size == messages.size + 1 and every index, message in messages {
-      spells(result.screens[index + 1], result.columns, result.alphabet.characters, message)
-    }
-  }
+  claim if succeeds and split_messages(text) returns messages { result.spells_all(messages) }
+  claim if succeeds { result.alphabets.layout == Layout.uniform() }
 
   // A drum that's given gains nothing and loses nothing.
-  claim if succeeds and drum is some(given) { result.alphabet.characters == given.characters }
+  claim if succeeds and drum is some(given) {
+    result.alphabets.items[0].characters == given.characters
+  }
 
   messages = split_messages(text)
+  (rows, columns) = extent(messages)
+  if columns == 0 { fail BadSample.empty }
+  alphabets = ByKind.uniform(drum else Alphabet.standard())
+  Sample.new(messages, rows, columns, alphabets, may_add: drum is none)
+}
+
+// A kind whose cards aren't given gets those that the messages show on its drums.
+pub fn Sample.parse_with_layout(text: Str, given: ByKind<Alphabet?>) -> Sample {
+  claim if succeeds and split_messages(text) returns messages { result.spells_all(messages) }
+  claim if succeeds {
+    result.alphabets.layout == given.layout
+      and result.columns == given.layout.columns
+      and result.rows() >= given.layout.rows.size
+  }
+
+  // A kind that's given gains nothing and loses nothing.
+  claim if succeeds { keeps_given(given.items, result.alphabets.items) }
+
+  messages = split_messages(text)
+  if messages.is_empty() { fail BadSample.empty }
+  alphabets = gather_cards(messages, given)
+  rows = max(extent(messages).0, given.layout.rows.size)
+  sample = Sample.new(messages, rows, given.layout.columns, alphabets, may_add: false)
+  Sample { ..sample, has_layout: true }
+}
+
+// Returns the rows of the tallest message, and the columns of the longest line.
+fn extent(messages: [List<Row>]) -> (Int, Int) {
+  claim every message in messages { fits(message, result.0, result.1) }
+
   var rows = 0, columns = 0
   for index, message in messages {
     invariant every earlier in messages[..index] { fits(earlier, rows, columns) }
@@ -57,26 +100,115 @@ pub fn Sample.parse(text: Str, drum: Alphabet? = none) -> Sample {
     for row in message { columns = max(columns, row.characters.size) }
   }
 
-  if columns == 0 { fail BadSample.empty }
+  (rows, columns)
+}
+
+// Returns each kind's original cards, or refuses the first line that the layout can't show.
+fn gather_cards(messages: [List<Row>], given: ByKind<Alphabet?>) -> ByKind<Alphabet> {
+  claim if succeeds {
+    result.layout == given.layout and keeps_given(given.items, result.items)
+  }
+
+  claim if succeeds {
+    every message in messages { fits(message, message.size, given.layout.columns) }
+  }
+
+  layout = given.layout
+  var alphabets = given.items.map(cards => cards else Alphabet.only_blank())
+  for message in messages {
+    for y, row in message {
+      if row.characters.size > layout.columns {
+        fail BadSample.too_wide(row.line_number, layout.columns)
+      }
+
+      for x, character in row.characters {
+        kind = layout.kind_of(y * layout.columns + x)
+        _ = card_for(edit alphabets[kind], character, may_add: given.items[kind] is none) catch e {
+          fail match e {
+            :no_room(_) =>
+              BadSample.kind_is_full(row.line_number, x + 1, character, layout.letters[kind])
+            :not_on_drum(_) =>
+              BadSample.not_on_kind(row.line_number, x + 1, character, layout.letters[kind])
+            :unprintable(_) | :repeated(_) => BadSample.character(row.line_number, e)
+          }
+        }
+      }
+    }
+  }
+
+  for kind, cards in given.items {
+    if cards is none { alphabets[kind].sort() }
+  }
+
+  ByKind(layout, alphabets)
+}
+
+spec fn keeps_given(given: [Alphabet?], alphabets: [Alphabet]) -> Bool {
+  alphabets.size == given.size and every kind, cards in given {
+    if cards is some(alphabet) { alphabets[kind].characters == alphabet.characters }
+  }
+}
+
+fn Sample.new(
+  messages: [List<Row>],
+  rows: Int,
+  columns: Int,
+  originals: ByKind<Alphabet>,
+  may_add: Bool,
+) -> Sample {
+  proved require columns > 0 and every message in messages { fits(message, rows, columns) }
+  claim if succeeds {
+    result.spells_all(messages)
+      and result.columns == columns
+      and result.drum_count == rows * columns
+      and result.alphabets.layout == originals.layout
+      and (may_add or result.alphabets.items == originals.items)
+  }
+
   drum_count = DrumCount.of(i128(rows) * columns) else fail BadSample.too_large
 
-  var alphabet = drum else Alphabet.standard()
+  layout = originals.layout
+  var alphabets = copy originals.items
   var screens: List<List<Card>> = [List.filled(drum_count, blank)]
   for index, message in messages {
     invariant screens.size == index + 1
 
-    screens.push(lay_out(message, rows, columns, edit alphabet, may_add: drum is none))
+    screens.push(lay_out(message, rows, columns, layout, edit alphabets, may_add))
   }
 
-  Sample { alphabet, drum_count, columns, screens }
+  Sample { alphabets: ByKind(layout, alphabets), drum_count, columns, screens }
 }
 
-// The whole message is on the screen, and each drum has the card for the character at its position.
-spec fn spells(screen: [Card], columns: Int, characters: [Char], message: [Row]) -> Bool {
-  columns > 0 and fits(message, screen.size / columns, columns) and every drum, card in screen {
-    card < characters.size
-      and characters[card] == character_at(message, drum / columns, drum % columns)
+// There's a screen for each message, which spells it from the top left and is otherwise blank.
+spec fn Sample.spells_all(self, messages: [List<Row>]) -> Bool {
+  @screens.size == messages.size + 1 and every index, message in messages {
+    spells(@screens[index + 1], @columns, @alphabets.layout, @alphabets.items, message)
   }
+}
+
+// The whole message is on the screen, and each drum has its own kind's card for the character at
+// its position.
+spec fn spells(
+  screen: [Card],
+  columns: Int,
+  layout: Layout,
+  alphabets: [Alphabet],
+  message: [Row],
+) -> Bool {
+  columns > 0 and fits(message, screen.size / columns, columns) and every drum, card in screen {
+    has_card(
+      alphabets,
+      layout.kind_of(drum),
+      card,
+      character_at(message, drum / columns, drum % columns),
+    )
+  }
+}
+
+spec fn has_card(alphabets: [Alphabet], kind: Kind, card: Card, character: Char) -> Bool {
+  kind < alphabets.size
+    and card < alphabets[kind].characters.size
+    and alphabets[kind].characters[card] == character
 }
 
 spec fn fits(message: [Row], rows: Int, columns: Int) -> Bool {
@@ -91,31 +223,35 @@ fn lay_out(
   message: [Row],
   rows: Int,
   columns: DrumCount,
-  edit alphabet: Alphabet,
+  layout: Layout,
+  edit alphabets: List<Alphabet>,
   may_add: Bool,
 ) -> List<Card> {
-  proved require fits(message, rows, columns)
+  proved require fits(message, rows, columns) and alphabets.size == layout.kind_count()
   claim if succeeds {
-    result.size == rows * columns and spells(result, columns, alphabet.characters, message)
+    result.size == rows * columns and spells(result, columns, layout, alphabets, message)
   }
 
-  claim (old alphabet.characters).is_prefix_of(alphabet.characters)
-  claim may_add or alphabet.characters == old alphabet.characters
+  claim alphabets.size == old alphabets.size and every kind, earlier in old alphabets {
+    earlier.characters.is_prefix_of(alphabets[kind].characters)
+  }
+
+  claim may_add or alphabets == old alphabets
 
   var screen = List.filled(rows * columns, blank)
   for y, row in message {
     invariant every drum, card in screen {
-      card < alphabet.size()
-        and alphabet.characters[card]
-          == if drum / columns < y {
-            character_at(message, drum / columns, drum % columns)
-          } else {
-            ' '
-          }
+      has_card(
+        alphabets,
+        layout.kind_of(drum),
+        card,
+        character_at(message[..y], drum / columns, drum % columns),
+      )
     }
 
     for x, character in row.characters {
-      screen[y * columns + x] = card_for(edit alphabet, character, may_add) catch e {
+      drum = y * columns + x
+      screen[drum] = card_for(edit alphabets[layout.kind_of(drum)], character, may_add) catch e {
         fail BadSample.character(row.line_number, e)
       }
     }
@@ -128,11 +264,14 @@ pub fn Sample.messages(self) -> [List<Card>] { @screens[1..] }
 
 pub fn Sample.rows(self) -> Int { @drum_count / @columns }
 
-pub fn Sample.original_orders(self) -> Orders { ByKind.uniform(Order.original(@alphabet.size())) }
+pub fn Sample.original_orders(self) -> Orders {
+  @alphabets.map(alphabet => Order.original(alphabet.size()))
+}
 
 // Each drum's order has just the cards of that drum.
 pub spec fn Sample.has_cards_of(self, orders: Orders) -> Bool {
-  orders.layout == @original_orders().layout and orders.items[0].size == @alphabet.size()
+  orders.layout == @alphabets.layout
+    and every kind, order in orders.items { order.size == @alphabets.items[kind].size() }
 }
 
 // Each line is a message, unless there are separators, which make it a row of one.

@@ -1,8 +1,8 @@
-import ./helpers { Letter, small_drum }
+import ./helpers { Letter, sample_on, small_drum }
 
 fn spelled(text: Str) -> List<Text> {
   sample = Sample.parse(text)
-  sample.messages().map(cards => sample.alphabet.spell(cards))
+  sample.messages().map(cards => sample.alphabets.items[0].spell(cards))
 }
 
 test "each line is a message, padded with blanks" {
@@ -18,13 +18,13 @@ test "separators make messages of several rows" {
 }
 
 test "the standard drum gains each new character once" {
-  alphabet = Sample.parse("A:b\nb:Ü").alphabet
+  alphabet = Sample.parse("A:b\nb:Ü").alphabets.items[0]
   expect alphabet.characters[36..] == ['9', ':', 'b', 'Ü']
 }
 
 test "a drum that's given gains nothing and loses nothing" {
   drum = Alphabet.parse("CBA")
-  expect Sample.parse("AB", drum).alphabet.characters == [' ', 'C', 'B', 'A']
+  expect Sample.parse("AB", drum).alphabets.items[0].characters == [' ', 'C', 'B', 'A']
   expect Sample.parse("AB\nAD", drum) fails :character(2, :not_on_drum('D'))
 }
 
@@ -79,4 +79,47 @@ test "a character is only called missing if adding it to the drum would help" (c
       expect Sample.parse(text) fails :character(1, :unprintable(_))
     }
   }
+}
+
+fn cards_of_kinds(sample: Sample) -> List<Text> {
+  sample.alphabets.items.map(alphabet => alphabet.characters.map(each => "{each}").join(""))
+}
+
+test "a kind that isn't given gets just what its drums show, in rising order" {
+  sample = sample_on("ttg/pdg", "ZÜ\nb9\nA!\n---\nAZ\n")
+  expect cards_of_kinds(sample) == [" !9", " ", " Ab", " AZÜ"]
+}
+
+// Side by side, these two Tamil signs are another way to write U+0BCC.
+test "rising order doesn't merge two cards" {
+  expect cards_of_kinds(sample_on("a", "\u{bd7}\n\u{bc6}")) == [" \u{bc6}\u{bd7}"]
+}
+
+test "a kind that's given gains nothing and loses nothing" {
+  expect cards_of_kinds(sample_on("pd", "B1\nA2", [('d', "321")])) == [" 321", " AB"]
+  expect sample_on("pd", "A1\n---\nB2\nÉA", [('d', "12")]) fails :not_on_kind(4, 2, 'A', 'd')
+  expect sample_on("pd", "E\u{301}1", [('d', "")]) fails :not_on_kind(1, 2, '1', 'd')
+}
+
+test "a layout gives the sign its width, and its least height" {
+  (text, rows) = each(("A", 2), ("\n", 2), ("---", 2), ("A\n\n\n---", 3))
+  sample = sample_on("ab/ba", text)
+  expect (sample.messages().size, sample.rows(), sample.columns) == (1, rows, 2)
+  expect sample_on("ab", "") fails :empty
+  expect sample_on("a".repeat(65_537), "\n".repeat(65_536) + "---") fails :too_large
+}
+
+test "the first line that a layout can't show is refused" {
+  expect sample_on("dd", "12\n---\n34 \n\t") fails :too_wide(3, 2)
+  expect sample_on("dd", "\u{a0}\n345", [('d', "1")]) fails :character(1, :unprintable('\u{a0}'))
+}
+
+test "each kind holds 256 cards of its own" {
+  lines = List.filled_by(255, at => {
+    [0x4e00, 0x5e00].map(first => "{Char.of(u32(first + at)) else panic("it's valid")}").join("")
+  })
+
+  text = lines.join("\n")
+  expect sample_on("ab", text).alphabets.items.map(alphabet => alphabet.size()) == [256, 256]
+  expect sample_on("ab", "{text}\n A") fails :kind_is_full(256, 2, 'A', 'b')
 }

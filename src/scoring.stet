@@ -14,7 +14,7 @@ type Places = [[u8; lanes]; max_cards]
 
 // Returns what `timing.sample_effort` would for each order.
 pub fn efforts(orders: [Order], sample: Sample, motors: MotorLimit) -> List<Effort> {
-  require orders.all(order => order.size == sample.alphabet.size())
+  require orders.all(order => order.size == sample.alphabets.items[0].size())
 
   var found = List<Effort>()
   for batch in orders.chunks(lanes) {
@@ -37,7 +37,7 @@ fn batch_efforts(places: Places, sample: Sample, motors: MotorLimit) -> [Effort;
   changes_per_part = drums_per_part.ceil_div(sample.drum_count)
   parts = parallel.filled_by(sample.messages().size.ceil_div(changes_per_part), part => {
     screens = sample.screens[part * changes_per_part..].first_items(changes_per_part + 1)
-    part_efforts(places, sample.alphabet.size(), screens, motors)
+    part_efforts(places, sample.alphabets.items[0].size(), screens, motors)
   })
 
   var totals = [Effort {}; lanes]
