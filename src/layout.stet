@@ -66,3 +66,9 @@ pub fn ByKind.uniform<T>(take item: T) -> ByKind<T> { ByKind(Layout.uniform(), [
 pub fn ByKind.at(self, drum: Size) -> read T { @items[@layout.kind_of(drum)] }
 
 pub fn ByKind.map<T, U>(self, f: fn(T) -> U) -> ByKind<U> { ByKind(@layout, @items.map(f)) }
+
+pub fn ByKind.with_item<T: Copy>(self, kind: Kind, take item: T) -> ByKind<T> {
+  var items = @items
+  items[kind] = item
+  ByKind(@layout, items)
+}

@@ -1,41 +1,65 @@
-// Improves the order of the cards by local swaps, until no swap helps.
-import ./layout { ByKind }
+// Improves the order of each kind's cards by local swaps, until no swap helps the whole sign.
+import ./layout { Kind }
 import ./order { Card, Order, Orders }
 import ./sample { Sample }
-import ./scoring
+import ./scoring { Scorer }
 import ./timing { Effort, MotorLimit, sample_effort, total_ticks }
 
+// The kinds share the motors, so a new order for one can make a swap worthwhile in any other.
 pub fn plan(sample: Sample, motors: MotorLimit) -> Orders {
   spec original = sample.original_orders()
   claim sample.has_cards_of(result)
   claim total_ticks(result, sample.screens, motors) <= total_ticks(original, sample.screens, motors)
 
-  var best = Order.original(sample.alphabets.items[0].size())
-  var least = sample_effort(ByKind.uniform(best), sample, motors)
+  var best = sample.original_orders()
+  var least = sample_effort(best, sample, motors)
+  var kind = 0, finished_kinds = 0
+  while finished_kinds < best.items.size {
+    invariant sample.has_cards_of(best)
+    invariant least.ticks == total_ticks(best, sample.screens, motors)
+
+    finished_kinds += 1
+    if improve(best, u8(kind), sample, motors, least) is some(order) {
+      // The vector code only proposes. It's the proved timing that decides.
+      proposal = best.with_item(u8(kind), order)
+      effort = sample_effort(proposal, sample, motors)
+      if effort.rank() < least.rank() { (best, least, finished_kinds) = (proposal, effort, 1) }
+    }
+
+    kind = (kind + 1) % best.items.size
+  }
+
+  best
+}
+
+// Moves one kind's cards until no move helps, and returns their order if it beats `start`.
+fn improve(
+  orders: Orders,
+  kind: Kind,
+  sample: Sample,
+  motors: MotorLimit,
+  start: Effort,
+) -> Order? {
+  claim if result is some(order) { order.size == orders.items[kind].size }
+
+  scorer = Scorer(orders, kind, sample, motors)
+  var best = orders.items[kind], least = start
   var card = 0, fruitless_cards = 0
   while fruitless_cards < best.size {
-    invariant best.size == sample.alphabets.items[0].size()
-    invariant least.ticks == total_ticks(ByKind.uniform(best), sample.screens, motors)
+    invariant best.size == orders.items[kind].size
 
     fruitless_cards += 1
-    if propose(best, u8(card), sample, motors, least) is some(proposal) {
-      // The vector code only proposes. It's the proved timing that decides.
-      effort = sample_effort(ByKind.uniform(proposal), sample, motors)
-      if effort.rank() < least.rank() { (best, least, fruitless_cards) = (proposal, effort, 0) }
+    candidates = neighbors(best, u8(card))
+    efforts = scorer.efforts(candidates)
+    if efforts.find_min_by(effort => effort.rank()) is some(at)
+        and efforts[at].rank() < least.rank() {
+      (best, least, fruitless_cards) = (candidates[at], efforts[at], 0)
     }
 
     card = (card + 1) % best.size
   }
 
-  ByKind.uniform(best)
-}
-
-// Returns the best order that moving this card can reach, if it beats `least`.
-fn propose(order: Order, card: Card, sample: Sample, motors: MotorLimit, least: Effort) -> Order? {
-  candidates = neighbors(order, card)
-  efforts = scoring.efforts(candidates, sample, motors)
-  best = try efforts.find_min_by(effort => effort.rank())
-  if efforts[best].rank() < least.rank() { candidates[best] } else { none }
+  if least == start { none } else { best }
 }
 
 // Returns each order in which the card has traded places with a later one of the alphabet, or has

@@ -1,12 +1,18 @@
 import ./alphabet { Alphabet }
-import ./helpers { FewMotors, Word, drums_of, small_drum, small_sample, spell }
+import ./helpers { FewMotors, Word, drums_of, sample_on, small_drum, small_sample, spell }
 
-// Times the words a tick at a time, always powering the drums that have farthest to go.
 fn model_ticks(drum: Str, words: [Word], motors: Int) -> Int {
-  var showing = "     ", ticks = 0
+  model_effort(List.filled(5, copy drum), words, motors).0
+}
+
+// Counts the words' ticks and flaps a tick at a time, always powering the drums that have farthest
+// to go.
+fn model_effort(drums: [Text], words: [Word], motors: Int) -> (Int, Int) {
+  var showing = "     ", ticks = 0, fallen = 0
   for word in words {
     wanted = spell(word)
-    var left = List.filled_by(5, i => model_flaps(drum, showing[i], wanted[i]))
+    var left = List.filled_by(5, i => model_flaps(drums[i], showing[i], wanted[i]))
+    fallen += left.sum()
     while left.sum() > 0 {
       left.sort_by(flaps => -flaps)
       for i in 0..5 {
@@ -19,7 +25,7 @@ fn model_ticks(drum: Str, words: [Word], motors: Int) -> Int {
     showing = wanted
   }
 
-  ticks
+  (ticks, fallen)
 }
 
 fn model_flaps(drum: Str, from: u8, to: u8) -> Int {
@@ -67,4 +73,40 @@ test "by a model's clock, the plan is no slower, and no swap would speed it up" 
       expect ticks <= model_ticks(swapped.utf8_lossy(), words, motors)
     }
   }
+}
+
+type KindNumber = Int where 0 <= it < 3
+
+test "by a model's clock, no swap within any kind helps the whole sign" (
+  words: List<Word>,
+  kinds: [KindNumber; 5],
+  motors: FewMotors,
+) {
+  letters = kinds.map(kind => "{Char("abc"[kind])}").join("")
+  sample = sample_on(letters, "\n" + words.map(spell).join("\n"))
+  chosen = plan(sample, motors)
+  drums = spelled_drums(sample, chosen)
+  originals = spelled_drums(sample, sample.original_orders())
+  expect drums.map(drum => drum.bytes.sorted()) == originals.map(drum => copy drum.bytes)
+
+  effort = model_effort(drums, words, motors)
+  expect effort == sample_effort(chosen, sample, motors).rank()
+  expect effort <= model_effort(originals, words, motors)
+  for column, drum in drums {
+    for i in 0..drum.size {
+      for j in 0..i {
+        var swapped = copy drum.bytes
+        swapped.swap(i, j)
+        nearby = List.filled_by(5, at => {
+          if kinds[at] == kinds[column] { swapped.utf8_lossy() } else { drums[at] }
+        })
+
+        expect effort <= model_effort(nearby, words, motors)
+      }
+    }
+  }
+}
+
+fn spelled_drums(sample: Sample, orders: Orders) -> List<Text> {
+  List.filled_by(5, drum => sample.alphabets.at(drum).spell(orders.at(drum).from_home()))
 }

@@ -1,6 +1,6 @@
 import random
 import ./alphabet { Alphabet }
-import ./layout { ByKind }
+import ./layout { ByKind, Layout }
 import ./timing { sample_effort }
 
 fn alphabet_of(cards: CardCount) -> Alphabet {
@@ -31,7 +31,7 @@ fn expect_plain_efforts(
     orders.push(order)
   }
 
-  expect efforts(orders, sample, motors)
+  expect Scorer(sample.original_orders(), 0, sample, motors).efforts(orders)
     == orders.map(each => sample_effort(ByKind.uniform(each), sample, motors))
 }
 
@@ -51,5 +51,38 @@ test "so does a sample of several blocks and several parts" {
 test "a block holds the longest journeys that there are" {
   alphabet = alphabet_of(256)
   sample = Sample.parse(alphabet.spell([255; 1000]), alphabet)
-  expect efforts([Order.original(256)], sample, 2) == [Effort { ticks: 127_500, flaps: 255_000 }]
+  expect Scorer(sample.original_orders(), 0, sample, 2).efforts([Order.original(256)])
+    == [Effort { ticks: 127_500, flaps: 255_000 }]
+}
+
+test "with several kinds, each lane gives the plain answer for the whole sign" (
+  cards: [CardCount; 3],
+  motors: MotorLimit,
+  seed: Int,
+) {
+  // Kind a has several blocks and several parts.
+  layout = Layout.parse("cb" + "aab".repeat(150))
+  alphabets = ByKind(layout, cards.map(alphabet_of))
+  var rng = random.new(seed), text = ""
+  for _ in 0..60 {
+    for drum in 0..layout.columns {
+      text.push_char(alphabets.at(drum).characters[rng.below(alphabets.at(drum).size())])
+    }
+
+    text.add("\n")
+  }
+
+  sample = Sample.parse_with_layout(text, alphabets.map(alphabet => some(alphabet)))
+  var orders = sample.original_orders()
+  for kind in [u8(0), 1, 2] {
+    var order = orders.items[kind], candidates = List<Order>()
+    for _ in 0..3 {
+      order.swap(u8(rng.below(order.size)), u8(rng.below(order.size)))
+      candidates.push(order)
+    }
+
+    expect Scorer(orders, kind, sample, motors).efforts(candidates)
+      == candidates.map(each => sample_effort(orders.with_item(kind, each), sample, motors))
+    orders = orders.with_item(kind, order)
+  }
 }
