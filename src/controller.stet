@@ -145,9 +145,15 @@ pub fn Controller.tick(edit self) {
     edit drum = @drums[number]
     earlier = drum
     card_count = @card_counts.at(number)
-    drum.count_pulse(Motors.pulse(number), card_count)
-    @flaps_left += drum.flaps_left(card_count) - earlier.flaps_left(card_count)
-    if drum.is_seeking and not earlier.is_seeking { @slips_detected += 1 }
+    saw_home = Motors.pulse(number)
+    drum.count_pulse(saw_home, card_count)
+    if saw_home or drum.is_seeking {
+      @flaps_left += drum.flaps_left(card_count) - earlier.flaps_left(card_count)
+      if drum.is_seeking and not earlier.is_seeking { @slips_detected += 1 }
+    } else {
+      @flaps_left -= 1  // Nearly every pulse just brings its drum one card closer.
+    }
+
     if drum.is_settled() { _ = @queue.swap_remove(slot) }
   }
 }
@@ -175,6 +181,7 @@ fn Controller.power_urgent_drums(edit self, waiting: Int) {
   prove every flaps in left { flaps <= longest }
   ticks_left = fewest_ticks(longest, @flaps_left, @motor_limit)
   prove ticks_left == change_ticks(left, @motor_limit)
+  if longest < ticks_left { return }
 
   var powered = waiting
   for slot in 0..waiting {

@@ -1,4 +1,5 @@
 // Which kind of drum is at each position of a sign. The drums of one kind share their cards.
+import hint
 
 // A kind is known by its place among the layout's letters.
 pub type Kind = u8
@@ -46,7 +47,7 @@ pub fn Layout.kind_of(self, drum: Size) -> Kind {
   claim result < @kind_count()
   claim result == @rows[min(drum / @columns, @rows.size - 1)][drum % @columns]
 
-  // This is asked for every flap, so a sign of one kind is spared the division.
+  // A sign of one kind is spared the division.
   if @kind_count() == 1 { return 0 }
   @rows[min(drum / @columns, @rows.size - 1)][drum % @columns]
 }
@@ -63,7 +64,12 @@ pub fn ByKind.new<T>(take layout: Layout, take items: List<T>) -> ByKind<T> {
 
 pub fn ByKind.uniform<T>(take item: T) -> ByKind<T> { ByKind(Layout.uniform(), [item]) }
 
-pub fn ByKind.at(self, drum: Size) -> read T { @items[@layout.kind_of(drum)] }
+pub fn ByKind.at(self, drum: Size) -> read T {
+  // This is asked for every flap. The hint keeps the search from slowing a sign of one kind.
+  if @items.size == 1 { return @items[0] }
+  hint.cold_path()
+  @items[@layout.kind_of(drum)]
+}
 
 pub fn ByKind.map<T, U>(self, f: fn(T) -> U) -> ByKind<U> { ByKind(@layout, @items.map(f)) }
 

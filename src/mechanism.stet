@@ -1,4 +1,5 @@
 // The simulated hardware: drums that sometimes miss a flap, and their home sensors.
+import hint
 import random
 import ./controller { DrumNumber, Motors }
 import ./layout { ByKind }
@@ -63,7 +64,11 @@ pub Mechanism is Motors {
 
     @powered.push(drum)
     is_missed = @rng.chance(@slip_rate)
-    @missed += Int(is_missed)
+    if is_missed {
+      hint.cold_path()
+      @missed += 1
+    }
+
     saw_home = turn(edit @places[drum], is_missed, @card_counts.at(drum))
     @has_slipped = proof_only(
       @has_slipped.with_item_at(drum, is_missed or (@has_slipped[drum] and not saw_home))

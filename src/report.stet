@@ -68,9 +68,10 @@ pub fn simulation<E>(edit sign: Sign, sample: Sample, ticks_per_frame: Int?, wri
     write("\nmessage {index + 1} settled in {seconds(change.ticks)}\n")
     write(frame.still(sign, sample))
     write(activity(change, clatter, sign.most_motors()))
-    write_wrong_cards(sample, sign.showing(), message, write)
+    showing = sign.showing()
+    write_wrong_cards(sample, showing, message, write)
     elapsed += change.ticks
-    wrong_messages += Int(sign.showing() != message)
+    wrong_messages += Int(showing != message)
   }
 
   write(summary(elapsed, wrong_messages))
