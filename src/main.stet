@@ -5,6 +5,7 @@ import system
 import tasks
 import ./alphabet { Alphabet }
 import ./frame
+import ./layout { ByKind, Layout }
 import ./mechanism { Faults, Mechanism, SlipRate }
 import ./planner
 import ./report
@@ -17,6 +18,8 @@ import ./timing { MotorLimit, pause_ticks, tick_time, total_ticks }
 // rows with a line of --- between them. Use - for standard input.
 data Options {
   drum: Text?,  // the original cards after the blank (default: A-Z, 0-9 and any others)
+  layout: Text?,  // a letter for each column's kind of drum, as in ddcdd or ttttt/ddcdd
+  kinds: List<Text>,  // a kind's original cards, as in d=0123456789 (default: those that it shows)
   motors: MotorLimit = 8,  // how many motors may run at once
   keep_order: Bool,  // simulate the original order, without planning
   slip_rate: SlipRate = 0.001,  // the chance that a simulated flap is missed
@@ -37,7 +40,11 @@ data RunOptions {
 type FrameInterval = Int where it >= 1, "must be at least 1"
 
 Options is cli.Cli {
-  drum as "--drum CARDS", slip_rate as "--slip-rate P", command as "COMMAND"
+  drum as "--drum CARDS",
+  layout as "--layout ROWS",
+  kinds as "--kind LETTER=CARDS",
+  slip_rate as "--slip-rate P",
+  command as "COMMAND"
 }
 
 RunOptions is cli.Cli
@@ -69,14 +76,58 @@ spec fn is_built_for(sign: Sign, sample: Sample, options: Options) -> Bool {
 // Each of these holds the message for the user.
 type Failure = bad_messages(Text) | bad_usage(Text) | read_failed(Text) | write_failed(Text)
 
-fn read_sample(file: cli.FileOrDash, cards: Text?) -> Sample {
-  drum = cards.map(text => Alphabet.parse(text)) catch e {
+// The options are checked before the file is read.
+fn read_sample(file: cli.FileOrDash, options: Options) -> Sample {
+  kinds = parse_kinds(options)
+  drum = options.drum.map(text => Alphabet.parse(text)) catch e {
     fail Failure.bad_usage("--drum: {e.message()}")
   }
 
   bytes = io.reader_or_stdin(file.path()).read_all() catch e { fail Failure.read_failed("{e}") }
   text = bytes.utf8() else fail Failure.bad_messages("the messages aren't UTF-8")
-  Sample.parse(text, drum) catch e { fail Failure.bad_messages(e.message()) }
+  (if kinds is some(given) {
+    Sample.parse_with_layout(text, given)
+  } else {
+    Sample.parse(text, drum)
+  }) catch e {
+    fail Failure.bad_messages(e.message())
+  }
+}
+
+// Returns the layout, if there is one, with the cards of each kind that's given.
+fn parse_kinds(options: Options) -> ByKind<Alphabet?>? {
+  rows = options.layout else {
+    if not options.kinds.is_empty() { fail Failure.bad_usage("--kind needs a --layout") }
+    return none
+  }
+
+  if options.drum is not none {
+    fail Failure.bad_usage("--drum can't be used with --layout, so give a kind's cards by --kind")
+  }
+
+  layout = Layout.parse(rows) catch e { fail Failure.bad_usage("--layout: {e.message}") }
+  var given = List<Alphabet?>.filled(layout.kind_count(), none)
+  for option in options.kinds {
+    (letter, cards) = split_kind(option)
+      else fail Failure.bad_usage("--kind: expected a letter from a to z, then = and its cards")
+
+    kind = layout.letters.find(letter)
+      else fail Failure.bad_usage("--kind: the layout has no kind {letter}")
+    if given[kind] is not none {
+      fail Failure.bad_usage("--kind: kind {letter} is given twice")
+    }
+
+    given[kind] = Alphabet.parse(cards) catch e {
+      fail Failure.bad_usage("--kind: kind {letter}: {e.message()}")
+    }
+  }
+
+  ByKind(layout, given)
+}
+
+fn split_kind(option: Str) -> (Char, Str)? {
+  (name, cards) = option.cut('=')
+  if name.char_list() is [letter] and letter is 'a'..='z' { (letter, try cards) } else { none }
 }
 
 fn print(output: [u8]) {
@@ -158,10 +209,10 @@ fn record(sample: Sample, options: Options) -> Recording fails sound.TooLong {
 
 fn execute(options: Options) {
   match options.command {
-    :plan(file) => print_plan(read_sample(file, options.drum), options.motors)
-    :run(file, run) => print_run(read_sample(file, options.drum), options, run.frames)
-    :play(file) => play(read_sample(file, options.drum), options)
-    :sound(file) => print_sound(read_sample(file, options.drum), options)
+    :plan(file) => print_plan(read_sample(file, options), options.motors)
+    :run(file, run) => print_run(read_sample(file, options), options, run.frames)
+    :play(file) => play(read_sample(file, options), options)
+    :sound(file) => print_sound(read_sample(file, options), options)
   }
 }
 

@@ -203,3 +203,221 @@ test "an invisible character is named by its code, even with --drum" with scenar
       == refusal(1, "line 1: U+00A0 can't be printed on a card")
   })
 }
+
+test "with a layout, plan lists each kind's cards" with scenarios {
+  expected = """
+    2 messages on 1 x 3 drums of 2 kinds, with power for 8 motors
+                time  flaps
+    original  0.20 s      9
+    chosen    0.10 s      5
+    kind c: 1 drum of 2 cards
+      original  :
+      chosen    :
+    kind d: 2 drums of 3 cards
+      original  12
+      chosen    21
+
+    """
+  arguments = "plan - --layout=dcd"
+  with_tool(() => {
+    expect run_command(arguments, input: "2:2\n1:1\n") == CommandResult { stdout: expected }
+  })
+}
+
+test "a kind that no swap helps keeps its order" with scenarios {
+  expected = """
+    4 messages on 1 x 3 drums of 2 kinds, with power for 8 motors
+                time  flaps
+    original  0.40 s     14
+    chosen    0.35 s     14
+    kind d: 1 drum of 4 cards
+      original  123
+      chosen    213
+    kind p: 2 drums of 3 cards
+      original  AB
+      chosen    AB
+
+    """
+  arguments = "plan - --layout=ppd"
+  with_tool(() => {
+    expect run_command(arguments, input: "AB1\nAB3\nBA2\nBB3\n")
+      == CommandResult { stdout: expected }
+  })
+}
+
+test "run simulates each kind's original with --keep-order, down a sign taller than its layout"
+    with scenarios {
+  expected = """
+    2 messages on 3 x 4 drums of 4 kinds, with power for 12 motors
+    kind d, cards after the blank: 0123
+    kind g, cards after the blank: ''
+    kind p, cards after the blank: AB
+    kind t, cards after the blank: OTU
+
+    message 1 settled in 0.15 s
+    ┌──────┐
+    │ OUT  │
+    │ B 2  │
+    │ A 1  │
+    └──────┘
+    clatter ▅▄▂
+    14 flaps fell, 0 missed, 0 slips corrected, 7 motors at most
+
+    message 2 settled in 0.20 s
+    ┌──────┐
+    │ OUT  │
+    │ A 1  │
+    │      │
+    └──────┘
+    clatter ▃▃▂▁
+    11 flaps fell, 0 missed, 0 slips corrected, 4 motors at most
+
+    0.35 s in all, and 0 messages with a wrong card
+
+    """
+  arguments = "run - --layout=tttg/pgdg --kind=d=0123 --keep-order --slip-rate 0 --motors 12"
+  with_tool(() => {
+    expect run_command(arguments, input: "OUT\nB 2\nA 1\n---\nOUT\nA 1\n---\n")
+      == CommandResult { stdout: expected }
+  })
+}
+
+test "run turns each kind's chosen order, on a sign as tall as its layout" with scenarios {
+  expected = """
+    2 messages on 2 x 2 drums of 2 kinds, with power for 1 motor
+    kind d, cards after the blank: 21
+    kind p, cards after the blank: BA
+
+    message 1 settled in 0.10 s
+    ┌────┐
+    │ 2B │
+    │    │
+    └────┘
+    clatter ██
+    2 flaps fell, 0 missed, 0 slips corrected, 1 motor at most
+
+    message 2 settled in 0.10 s
+    ┌────┐
+    │ 1A │
+    │    │
+    └────┘
+    clatter ██
+    2 flaps fell, 0 missed, 0 slips corrected, 1 motor at most
+
+    0.20 s in all, and 0 messages with a wrong card
+
+    """
+  arguments = "run - --layout=dp/dp --kind=d=12 --kind=p=BA --motors 1 --slip-rate 0"
+  with_tool(() => {
+    expect run_command(arguments, input: "2B\n1A\n") == CommandResult { stdout: expected }
+  })
+}
+
+fn run_of(first_code: Int, count: Int) -> List<Text> {
+  List.filled_by(count, at => "{Char.of(u32(first_code + at)) else panic("it's valid")}")
+}
+
+test "a sign may have more characters than one drum holds" with scenarios {
+  (latin, cyrillic) = (run_of(0x100, 130), run_of(0x400, 130))
+  input = List.filled_by(130, at => "{latin[at]}{cyrillic[at]}\n").join("")
+  expected = """
+    130 messages on 1 x 2 drums of 2 kinds, with power for 8 motors
+                time  flaps
+    original  6.50 s    260
+    chosen    6.50 s    260
+    kind a: 1 drum of 131 cards
+      original  '{latin.join("")}'
+      chosen    '{latin.join("")}'
+    kind b: 1 drum of 131 cards
+      original  '{cyrillic.join("")}'
+      chosen    '{cyrillic.join("")}'
+
+    """
+  with_tool(() => {
+    expect run_command("plan - --layout=ab", input: input) == CommandResult { stdout: expected }
+  })
+}
+
+test "a kind may have only the blank" with scenarios {
+  expected = """
+    1 message on 2 x 2 drums of 1 kind, with power for 8 motors
+                time  flaps
+    original  0.00 s      0
+    chosen    0.00 s      0
+    kind g: 4 drums of 1 card
+      original  ''
+      chosen    ''
+
+    """
+  option = each("", "--kind=g=")
+  with_tool(() => {
+    expect run_command("plan - --layout=gg/gg {option}", input: "\n")
+      == CommandResult { stdout: expected }
+  })
+}
+
+test "a kind's printed order can be given back to --kind" with scenarios {
+  with_tool(() => {
+    write_file("signs", "\u{bc6}=\n\u{bd7}=\n")
+    lines = run_command("plan signs --layout=ab").stdout.lines().map(line => copy line)
+    [a, b] = [6, 9].map(at => copy lines[at].trim_prefix("  chosen    ").trim_chars("'"))
+      else panic("there are two")
+    expect (a, b) == ("\u{bc6}\u{34f}\u{bd7}", "=")
+    expect run_command("run signs --layout=ab --keep-order --kind=a={a} --kind b={b}")
+      == run_command("run signs --layout=ab")
+  })
+}
+
+test "play and sound turn each kind's own drums" with scenarios {
+  options = "dots --layout=dcd --slip-rate 0"
+  frames = ["   ", "2:2", "1:1"].map(cards => "┌─────┐\n│ {cards} │\n└─────┘\n")
+  with_tool(() => {
+    write_file("dots", "2:2\n1:1\n")
+    player = start_command("play {options}", has_terminal: true)
+    expect player.wait_for_exit(1m) == 0
+    expect player.terminal_output().replace("\r", "") == frames.join("\u{1b}[3F")
+
+    recorder = start_command("sound {options}")
+    expect recorder.wait_for_exit(1m) == 0
+    expect recorder.stdout_bytes().size == 44 + 2 * (1 + 24) * 2400
+  })
+}
+
+test "messages that a layout can't show exit with 1" with scenarios {
+  with_tool(() => {
+    expect run_command("plan - --layout=ddd", input: "123\n456 \n")
+      == refusal(1, "line 2: it's longer than the layout's 3 columns")
+    expect run_command("run - --layout=pd --kind=d=12", input: "A1\nBA\n")
+      == refusal(1, "line 2, column 2: 'A' isn't on kind d")
+    expect run_command("plan - --layout=p", input: run_of(0x100, 256).join("\n")) == refusal(
+      1,
+      "line 256, column 1: there's no room for 'ǿ' on kind p, as a drum holds 256 cards",
+    )
+  })
+}
+
+test "a bad layout or kind exits with 2, before the file is read" with scenarios {
+  malformed = "--kind: expected a letter from a to z, then = and its cards"
+  cases: List<(Text, Text)> = [
+    ("--layout=", "--layout: each row needs a letter for each column, as in ddcdd or ttttt/ddcdd"),
+    ("--layout=pD", "--layout: a kind is named by a letter from a to z"),
+    ("--layout=pd/d", "--layout: the rows must be equally long"),
+    ("--layout=pd --drum=", "--drum can't be used with --layout, so give a kind's cards by --kind"),
+    ("--kind=d=12", "--kind needs a --layout"),
+    ("--layout=pd --kind=", malformed),
+    ("--layout=pd --kind=d", malformed),
+    ("--layout=pd --kind==12", malformed),
+    ("--layout=pd --kind=D=12", malformed),
+    ("--layout=pd --kind=pd=12", malformed),
+    ("--layout=pd --kind=d=121", "--kind: kind d: '1' is on the drum twice"),
+    ("--layout=pd --kind=d= --kind=d=", "--kind: kind d is given twice"),
+    ("--layout=pd --kind=x=12", "--kind: the layout has no kind x"),
+  ]
+
+  command = each("plan", "run", "play", "sound")
+  with_tool(() => {
+    for (options, message) in cases {
+      expect run_command("{command} missing {options}") == refusal(2, message)
+    }
+  })
+}

@@ -3,31 +3,53 @@ import shlex
 import unicode
 import ./clatter { Clatter }
 import ./frame
-import ./order { Card, Order, Orders }
+import ./order { Card, Orders }
 import ./sample { Sample }
 import ./sign { Change, Sign }
 import ./timing { MotorLimit, sample_effort, tick_time, total_ticks }
 
 pub fn heading(sample: Sample, motors: MotorLimit) -> Text {
   messages = sample.messages().size.with_noun("message", "messages")
-  cards = sample.alphabets.items[0].size().with_noun("card", "cards")
-  power = motors.with_noun("motor", "motors")
-  "{messages} on {sample.rows()} x {sample.columns} drums of {cards}, with power for {power}\n"
-}
-
-pub fn comparison(sample: Sample, chosen: Orders, motors: MotorLimit) -> Text {
-  var rows: List<List<Text>> = [["", "time", "flaps", "cards after the blank"]]
-  for (name, orders) in [("original", sample.original_orders()), ("chosen", chosen)] {
-    effort = sample_effort(orders, sample, motors)
-    rows.push([
-      name,
-      seconds(effort.ticks),
-      effort.flaps.with_commas(),
-      cards(sample, orders.items[0]),
-    ])
+  makeup = if sample.has_layout {
+    sample.alphabets.items.size.with_noun("kind", "kinds")
+  } else {
+    sample.alphabets.items[0].size().with_noun("card", "cards")
   }
 
-  unicode.format_table(rows, [:left, :right, :right])
+  power = motors.with_noun("motor", "motors")
+  "{messages} on {sample.rows()} x {sample.columns} drums of {makeup}, with power for {power}\n"
+}
+
+// With a layout, the kinds' cards follow the table. With none, the cards are its last column.
+pub fn comparison(sample: Sample, chosen: Orders, motors: MotorLimit) -> Text {
+  var rows: List<List<Text>> = [["", "time", "flaps"]]
+  if not sample.has_layout { rows[0].push("cards after the blank") }
+  for (name, orders) in [("original", sample.original_orders()), ("chosen", chosen)] {
+    effort = sample_effort(orders, sample, motors)
+    var row: List<Text> = [name, seconds(effort.ticks), effort.flaps.with_commas()]
+    if not sample.has_layout { row.push(cards(sample, orders, 0)) }
+    rows.push(row)
+  }
+
+  times = unicode.format_table(rows, [:left, :right, :right])
+  if sample.has_layout { times + kind_comparison(sample, chosen) } else { times }
+}
+
+fn kind_comparison(sample: Sample, chosen: Orders) -> Text {
+  layout = sample.alphabets.layout
+  var drum_counts = List.filled(layout.kind_count(), 0)
+  for drum in 0..sample.drum_count { drum_counts[layout.kind_of(drum)] += 1 }
+
+  var text = ""
+  for kind, letter in layout.letters {
+    drums = drum_counts[kind].with_noun("drum", "drums")
+    size = chosen.items[kind].size.with_noun("card", "cards")
+    text.add("kind {letter}: {drums} of {size}\n")
+    text.add("  original  {cards(sample, sample.original_orders(), kind)}\n")
+    text.add("  chosen    {cards(sample, chosen, kind)}\n")
+  }
+
+  text
 }
 
 // Shows each message on the sign, and writes what happened as it goes.
@@ -47,7 +69,7 @@ pub fn simulation<E>(edit sign: Sign, sample: Sample, ticks_per_frame: Int?, wri
   }
 
   write(heading(sample, sign.controller.motor_limit))
-  write("cards after the blank: {cards(sample, sign.orders.items[0])}\n")
+  write(cards_in_use(sample, sign.orders))
   var elapsed = 0, wrong_messages = 0
   for index, message in sample.messages() {
     invariant if is_faultless {
@@ -77,6 +99,16 @@ pub fn simulation<E>(edit sign: Sign, sample: Sample, ticks_per_frame: Int?, wri
   write(summary(elapsed, wrong_messages))
 }
 
+fn cards_in_use(sample: Sample, orders: Orders) -> Text {
+  var text = ""
+  for kind, letter in orders.layout.letters {
+    if sample.has_layout { text.add("kind {letter}, ") }
+    text.add("cards after the blank: {cards(sample, orders, kind)}\n")
+  }
+
+  text
+}
+
 fn summary(ticks: Int, wrong_messages: Int) -> Text {
   wrong = wrong_messages.with_noun("message", "messages")
   "\n{seconds(ticks)} in all, and {wrong} with a wrong card\n"
@@ -102,9 +134,10 @@ fn write_wrong_cards<E>(sample: Sample, showing: [Card], message: [Card], write:
   }
 }
 
-// The cards are quoted if a shell needs that, so that they can be pasted after `--drum=`.
-fn cards(sample: Sample, order: Order) -> Text {
-  shlex.quote(sample.alphabets.items[0].list(order.from_home()[1..]))
+// The cards are quoted if a shell needs that, so that they can be pasted after `--drum=` or
+// `--kind=d=`.
+fn cards(sample: Sample, orders: Orders, kind: Int) -> Text {
+  shlex.quote(sample.alphabets.items[kind].list(orders.items[kind].from_home()[1..]))
 }
 
 fn seconds(ticks: Int) -> Text { "{(tick_time * ticks).float_seconds().to_fixed(2)} s" }
