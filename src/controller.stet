@@ -40,13 +40,24 @@ pub type Controller {
   claim @drums.size <= 1 << 32
   claim every count in @card_counts.items { count <= @most_cards }
   claim every number, drum in @drums {
-    drum.counted < @card_counts.at(number) and drum.target < @card_counts.at(number)
+    drum.counted < @card_counts.item_for(number) and drum.target < @card_counts.item_for(number)
   }
   claim @flaps_left == flaps_needed(@drums, @card_counts).sum()
 
 // How many flaps each drum still needs, as far as the controller knows.
 pub spec fn flaps_needed(drums: [Drum], card_counts: ByKind<CardCount>) -> [Int] {
-  range_list(0, drums.size).map(number => drums[number].flaps_left(card_counts.at(number)))
+  range_list(0, drums.size).map(number => drums[number].flaps_left(card_counts.item_for(number)))
+}
+
+proof fn only_one_changes(
+  before: [Drum],
+  after: [Drum],
+  number: Int,
+  card_counts: ByKind<CardCount>,
+) {
+  require 0 <= number < after.size, after == before.with_item_at(number, after[number])
+  claim flaps_needed(after, card_counts) == flaps_needed(before, card_counts)
+    .with_item_at(number, after[number].flaps_left(card_counts.item_for(number)))
 }
 
 pub fn Controller.new(
@@ -66,7 +77,7 @@ pub fn Controller.new(
 // Starts a change. Each target is a place, counted from home.
 pub fn Controller.aim(edit self, targets: [u8]) {
   require targets.size == @drums.size
-  proved require every number, target in targets { target < @card_counts.at(number) }
+  proved require every number, target in targets { target < @card_counts.item_for(number) }
   claim @drums.size == targets.size
   claim every number, drum in @drums {
     drum.target == targets[number] and drum.is_seeking == (old @drums)[number].is_seeking
@@ -77,11 +88,14 @@ pub fn Controller.aim(edit self, targets: [u8]) {
   for number in reverse 0..targets.size {
     invariant every queued in @queue { queued >= number }
     invariant @queue.all_distinct(queued => queued)
+    invariant @flaps_left == flaps_needed(@drums, @card_counts)[number..].sum()
 
+    spec before = @drums
     edit drum = @drums[number]
     drum.aim(targets[number])
     @flaps_left += drum.flaps_left(@card_counts.at(number))
     if not drum.is_settled() { @queue.push(u32(number)) }
+    proof only_one_changes(before, @drums, number, @card_counts)
   }
 }
 
@@ -90,6 +104,10 @@ pub fn Controller.is_complete(self) -> Bool {
     every drum in @drums { not drum.is_seeking and drum.counted == drum.target }
   }
 
+  spec left = flaps_needed(@drums, @card_counts)
+  claim result or largest(left) > 0
+
+  prove if @queue.size > 0 { left[@queue[0]] > 0 }
   @queue.is_empty()
 }
 
@@ -140,6 +158,7 @@ pub fn Controller.tick(edit self) {
       if was.is_seeking and not @drums[other].is_seeking { @drums[other].counted == 0 }
     }
 
+    spec before = @drums
     number = @queue[slot]
     @pulsed = proof_only(@pulsed + [number])
     edit drum = @drums[number]
@@ -155,6 +174,7 @@ pub fn Controller.tick(edit self) {
     }
 
     if drum.is_settled() { _ = @queue.swap_remove(slot) }
+    proof only_one_changes(before, @drums, number, @card_counts)
   }
 }
 

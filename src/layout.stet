@@ -44,12 +44,22 @@ pub fn Layout.kind_count(self) -> Int { @letters.size }
 
 // Drums are numbered in reading order.
 pub fn Layout.kind_of(self, drum: Size) -> Kind {
-  claim result < @kind_count()
-  claim result == @rows[min(drum / @columns, @rows.size - 1)][drum % @columns]
+  claim result == @named_kind(drum)
 
   // A sign of one kind is spared the division.
   if @kind_count() == 1 { return 0 }
   @rows[min(drum / @columns, @rows.size - 1)][drum % @columns]
+}
+
+// The kind that's written in the drum's row and column, or in the last row for a drum below it.
+pub spec fn Layout.named_kind(self, drum: Int) -> Kind {
+  opaque
+
+  claim result < @letters.size
+
+  if drum < 0 { return 0 }
+  row = @rows.get(drum / @columns) else @rows[@rows.size - 1]
+  row[drum % @columns]
 }
 
 // Something that the drums of each kind share, so that it takes no room in each drum.
@@ -64,12 +74,16 @@ pub fn ByKind.new<T>(take layout: Layout, take items: List<T>) -> ByKind<T> {
 
 pub fn ByKind.uniform<T>(take item: T) -> ByKind<T> { ByKind(Layout.uniform(), [item]) }
 
-pub fn ByKind.at(self, drum: Size) -> read T {
+pub fn ByKind.at<T: Copy>(self, drum: Size) -> read T {
+  claim identical(result, @item_for(drum))
+
   // This is asked for every flap. The hint keeps the search from slowing a sign of one kind.
   if @items.size == 1 { return @items[0] }
   hint.cold_path()
   @items[@layout.kind_of(drum)]
 }
+
+pub spec fn ByKind.item_for<T: Copy>(self, drum: Int) -> T { @items[@layout.named_kind(drum)] }
 
 pub fn ByKind.map<T, U>(self, f: fn(T) -> U) -> ByKind<U> { ByKind(@layout, @items.map(f)) }
 

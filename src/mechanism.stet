@@ -44,7 +44,7 @@ pub fn Mechanism.begin_tick(edit self) {
 
 pub Mechanism is Motors {
   fn pulse(edit self, drum: DrumNumber) -> Bool {
-    spec card_count = old @card_counts.at(drum)
+    spec card_count = old @card_counts.item_for(drum)
 
     // Only the drum that's powered moves, and only forward by one card.
     claim every number, place in old @places {

@@ -23,7 +23,7 @@ pub type Sample {
   claim every screen in @screens { screen.size == @drum_count }
   // No message needs a card that its drum lacks.
   claim every screen in @screens {
-    every drum, card in screen { card < @alphabets.at(drum).size() }
+    every drum, card in screen { card < @alphabets.item_for(drum).size() }
   }
 
 pub type BadSample =
@@ -90,7 +90,7 @@ pub fn Sample.parse_with_layout(text: Str, given: ByKind<Alphabet?>) -> Sample {
 
 // Returns the rows of the tallest message, and the columns of the longest line.
 fn extent(messages: [List<Row>]) -> (Int, Int) {
-  claim every message in messages { fits(message, result.0, result.1) }
+  claim result.1 >= 0 and every message in messages { fits(message, result.0, result.1) }
 
   var rows = 0, columns = 0
   for index, message in messages {
@@ -198,7 +198,7 @@ spec fn spells(
   columns > 0 and fits(message, screen.size / columns, columns) and every drum, card in screen {
     has_card(
       alphabets,
-      layout.kind_of(drum),
+      layout.named_kind(drum),
       card,
       character_at(message, drum / columns, drum % columns),
     )
@@ -243,7 +243,7 @@ fn lay_out(
     invariant every drum, card in screen {
       has_card(
         alphabets,
-        layout.kind_of(drum),
+        layout.named_kind(drum),
         card,
         character_at(message[..y], drum / columns, drum % columns),
       )

@@ -11,15 +11,17 @@ pub type Sign {
   pub readonly controller: Controller,
   pub readonly mechanism: Mechanism,
 }
-  claim @controller.card_counts.layout == @orders.layout
-  claim every kind, order in @orders.items { @controller.card_counts.items[kind] == order.size }
-  claim @mechanism.card_counts == @controller.card_counts
   claim @controller.drums.size == @mechanism.places.size <= 1 << 32
+  // Each drum has as many cards as its kind's order, and the controller knows that.
+  claim identical(@mechanism.card_counts, @controller.card_counts)
+  claim every number in 0..@controller.drums.size {
+    @controller.card_counts.item_for(number) == @orders.item_for(number).size
+  }
   // The mechanism never has more motors running than the limit.
   claim @mechanism.powered.size <= @controller.motor_limit
   // No drum is ahead of its count, and only a missed flap makes a count wrong or raises an alarm.
   claim every number, drum in @controller.drums {
-    @mechanism.places[number] <= drum.counted < @orders.at(number).size
+    @mechanism.places[number] <= drum.counted < @orders.item_for(number).size
       and @mechanism.has_slipped[number]
         == (drum.is_seeking or @mechanism.places[number] != drum.counted)
   }
@@ -54,7 +56,8 @@ pub fn Sign.new(orders: Orders, drum_count: DrumCount, motors: MotorLimit, fault
 
 // Runs until the message is complete. After each tick, `watch` gets the sign and the ticks so far.
 pub fn Sign.show<E>(edit self, message: [Card], watch: fn(Sign, Int) fails E) -> Change fails E {
-  proved require every number, card in message { card < @orders.at(number).size }
+  require message.size == @controller.drums.size
+  proved require every number, card in message { card < @orders.item_for(number).size }
 
   // The limit holds in every tick of the change, and no pulse is sent outside those ticks.
   claim if succeeds {
@@ -66,7 +69,8 @@ pub fn Sign.show<E>(edit self, message: [Card], watch: fn(Sign, Int) fails E) ->
 
   claim if succeeds {
     every number, drum in @controller.drums {
-      not drum.is_seeking and drum.counted == @orders.at(number).distance(blank, message[number])
+      not drum.is_seeking
+        and drum.counted == @orders.item_for(number).distance(blank, message[number])
     }
   }
 
@@ -141,7 +145,7 @@ fn Sign.tick(edit self) {
   claim every number, place in old @mechanism.places {
     @mechanism.places[number] == place
       or (@mechanism.powered.has(u32(number))
-        and @mechanism.places[number] == (place + 1) % @orders.at(number).size)
+        and @mechanism.places[number] == (place + 1) % @orders.item_for(number).size)
   }
 
   // A drum stops seeking only when it's really at home.
@@ -155,8 +159,8 @@ fn Sign.tick(edit self) {
   claim if old @is_in_step() and @mechanism.missed == 0 { @is_in_step() }
   claim if old @is_in_step() and @mechanism.missed == 0 {
     every number, drum in old @controller.drums {
-      @controller.drums[number].flaps_left(@orders.at(number).size)
-        == drum.flaps_left(@orders.at(number).size)
+      @controller.drums[number].flaps_left(@orders.item_for(number).size)
+        == drum.flaps_left(@orders.item_for(number).size)
           - if @mechanism.powered.has(u32(number)) { 1 } else { 0 }
     }
   }
@@ -167,11 +171,17 @@ fn Sign.tick(edit self) {
 
   @mechanism.begin_tick()
   with Motors = edit @mechanism { @controller.tick() }
+  prove identical(@mechanism.card_counts, @controller.card_counts)
+  prove @mechanism.missed >= 0
+  prove @mechanism.places.size == @controller.drums.size
   prove every number, drum in @controller.drums { @mechanism.places[number] <= drum.counted }
 }
 
 // Returns the cards that a passer-by sees, which may not be the ones that the controller expects.
 pub fn Sign.showing(self) -> List<Card> {
+  // Whatever has slipped, each drum shows one of its own kind's cards.
+  claim every number, card in result { card < @orders.item_for(number).size }
+
   List.filled_by(
     @mechanism.places.size,
     number => @orders.at(number).card_after(blank, @mechanism.places[number]),

@@ -71,7 +71,8 @@ pub spec fn change_ticks(distances: [Int], motors: MotorLimit) -> Int {
 
 // How far each drum has to turn.
 pub spec fn journeys(orders: Orders, from: [Card], to: [Card]) -> [Int] {
-  range_list(0, min(from.size, to.size)).map(drum => orders.at(drum).distance(from[drum], to[drum]))
+  range_list(0, min(from.size, to.size))
+    .map(drum => orders.item_for(drum).distance(from[drum], to[drum]))
 }
 
 pub spec fn largest(distances: [Int]) -> Int {
