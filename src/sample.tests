@@ -123,3 +123,43 @@ test "each kind holds 256 cards of its own" {
   expect sample_on("ab", text).alphabets.items.map(alphabet => alphabet.size()) == [256, 256]
   expect sample_on("ab", "{text}\n A") fails :kind_is_full(256, 2, 'A', 'b')
 }
+
+type KindNumber = Int where 0 <= it < 3
+type ShortLine = List<Letter> where it.size <= 3
+
+// The claims allow any refusal, a taller sign, and spare cards in any order.
+test "on any layout, each kind has just the characters of its own drums" (
+  kinds: [[KindNumber; 3]; 2],
+  messages: List<List<ShortLine>>,
+) {
+  layout = kinds.map(row => row.map(kind => "{Char("xyz"[kind])}").join("")).join("/")
+  var text = "---\n", rows = 2, shown = [[false; 6]; 3]
+  for message in messages {
+    rows = max(rows, message.size)
+    for y, line in message {
+      for x, letter in line {
+        text.push_char(Char(small_drum[letter]))
+        shown[kinds[min(y, 1)][x]][letter] = true
+      }
+
+      text.add("\n")
+    }
+
+    text.add("---\n")
+  }
+
+  var expected = List<Text>()
+  for kind in 0..3 {
+    if not kinds.any(row => row.has(kind)) { continue }
+    var cards = " "
+    for letter in 1..6 {
+      if shown[kind][letter] { cards.push_char(Char(small_drum[letter])) }
+    }
+
+    expected.push(cards)
+  }
+
+  sample = sample_on(layout, text)
+  expect (sample.rows(), sample.columns) == (rows, 3)
+  expect cards_of_kinds(sample) == expected
+}

@@ -1,6 +1,6 @@
 #!/bin/sh
 # Runs large samples through the built program, and checks that the simulation keeps to the plan.
-# It takes about five seconds on an optimized build, and minutes on a development one.
+# It takes about twenty seconds on an optimized build, and minutes on a development one.
 set -eu
 
 # Prints $1 messages, each with $2 rows of $3 characters.
@@ -44,9 +44,27 @@ check_sample() {
   expect_planned_time --motors "$motors" --drum="$cards" --keep-order
 }
 
+check_layout() {
+  motors=$1
+  layout=$2
+  "$PROGRAM" plan sample --motors "$motors" --layout="$layout" > plan
+  original=$(awk '/^original/ { print $2 }' plan)
+  planned=$(awk '/^chosen/ { print $2 }' plan)
+  kinds=$(awk '/^kind/ { kind = substr($2, 1, 1) } /^  chosen/ { print "--kind=" kind "=" $2 }' plan)
+  awk "BEGIN { exit !($planned < $original) }" || { echo "no gain: $(cat plan)"; exit 1; }
+
+  expect_planned_time --motors "$motors" --layout="$layout"
+  # The shell reads each kind's printed order back, as it would if it were pasted.
+  eval "expect_planned_time --motors $motors --layout=$layout --keep-order" $kinds
+}
+
 messages 5000 10 32 > sample
 check_sample 24
+
+# Kind g is past the end of every line, so it has only the blank.
+check_layout 24 ttttttttttttttttttttttttttttttttg/aaaaaaaaaaaaaaaabbbbbbbbbbbbbbbbg
 
 # A million drums share a few motors.
 messages 2 1000 1000 > sample
 check_sample 16
+check_layout 16 "$(awk 'BEGIN { for (pair = 0; pair < 500; pair++) printf "ab" }')"
