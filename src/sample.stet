@@ -265,6 +265,11 @@ pub fn Sample.messages(self) -> [List<Card>] { @screens[1..] }
 pub fn Sample.rows(self) -> Int { @drum_count / @columns }
 
 pub fn Sample.original_orders(self) -> Orders {
+  claim @has_cards_of(result)
+  claim every order in result.items {
+    every card in 0..order.size { order.places[card] == card }
+  }
+
   @alphabets.map(alphabet => Order.original(alphabet.size()))
 }
 

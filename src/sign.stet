@@ -3,7 +3,7 @@ import ./controller { Controller, Motors, flaps_needed }
 import ./mechanism { Faults, Mechanism }
 import ./order { Card, Orders, blank }
 import ./sample { DrumCount }
-import ./schedule { saves_one_tick, wastes_nothing }
+import ./schedule { drops_a_flap_each, saves_one_tick, wastes_nothing }
 import ./timing { MotorLimit, change_ticks, journeys }
 
 pub type Sign {
@@ -111,6 +111,8 @@ pub fn Sign.show<E>(edit self, message: [Card], watch: fn(Sign, Int) fails E) ->
     spec needed = @flaps_needed()
     @tick()
     proof if old @is_in_step() and change.missed_flaps == 0 and @mechanism.missed == 0 {
+      // Without this step, the proof needs the longer search.
+      prove drops_a_flap_each(needed, @flaps_needed(), @mechanism.powered)
       saves_one_tick(needed, @flaps_needed(), @mechanism.powered, @controller.motor_limit)
     }
 
