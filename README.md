@@ -52,9 +52,35 @@ To watch it, or to hear it:
     tmp/flapboard play samples/departures.txt
     tmp/flapboard sound samples/departures.txt > tmp/clatter.wav
 
+## Mix kinds of drum
+
+A digit needn't turn past 26 letters. `--layout` has a letter for each column, naming its kind of
+drum, and each kind has its own cards and its own order. All four commands take it.
+
+    $ tmp/flapboard plan samples/departures.txt --layout=ddcddgttttttttttgp
+    6 messages on 3 x 18 drums of 5 kinds, with power for 8 motors
+                time  flaps
+    original  9.65 s  1,526
+    chosen    6.60 s  1,045
+    kind c: 3 drums of 2 cards
+      original  :
+      chosen    :
+    kind d: 12 drums of 10 cards
+      original  012345789
+      chosen    820971345
+    …
+
+Rows may differ, as in `--layout=ttttt/ddcdd`, and the last repeats down the sign. A line that's
+longer than the layout is refused. A kind gets just the characters that your sample shows on its
+drums, so kind d has no 6 here. To give it cards of your own, add `--kind=d=0123456789`.
+
+## Options and limits
+
 | Option | Meaning | Default |
 |-|-|-|
 | `--drum=CARDS` | The original cards after the blank, up to 255 | A-Z, 0-9, then any others in the messages |
+| `--layout=ROWS` | The kind of each column's drums, from a to z, in place of `--drum` | All drums are alike |
+| `--kind=d=CARDS` | Kind d's original cards after the blank, up to 255 | Those that its drums show, in rising order |
 | `--motors N` | How many motors may run at once | 8 |
 | `--keep-order` | Simulate the original order, without planning | |
 | `--slip-rate P` | The chance that a simulated flap is missed | 0.001 |
@@ -63,22 +89,31 @@ To watch it, or to hear it:
 It exits with 1 for bad messages, 2 for a bad command line or a file that can't be read, and 3 if
 its results couldn't be written. If their reader goes away, as with `| head`, it exits with 141.
 
-A drum takes four bytes, and four more while it's in the queue for power, however long it turns. Each
-message of the sample takes a byte for every drum of the sign. The planner tries 32 orders at a time
-in vector lanes, and plans 100,000 departure boards of 320 drums in 4 seconds on four cores.
+A drum of any kind takes four bytes, and four more while it's in the queue for power, however long it
+turns. Each message of the sample takes a byte for every drum of the sign. The planner needs four
+bytes for each drum, tries 32 orders at a time in vector lanes, and plans 100,000 departure boards of
+320 drums in 4 seconds on four cores. It goes round the kinds until none gains, so on random text two
+kinds take up to twice as long, and 26 about twenty times.
 
 ## What's proved
 
-**The cards**
-- Every order has each of the drum's cards exactly once, and no character is on two cards. `--drum`
-  gives exactly the characters that were written, after NFC, apart from the invisible divider U+034F.
-- If a sample is accepted, its lines are grouped into messages as described above. Each message's
-  screen spells all of it from the top left, with cards that the drums have, and is otherwise blank.
+All of this holds with any mix of kinds. Without a layout, the drums are all of one kind.
 
-**The order**
-- The chosen order's planned time for the whole sample is never more than the original's.
-- The sign that `run`, `play` or `sound` turns has the order that `plan` chooses, or the original with
-  `--keep-order`. It has the motor limit and the slip rate that you gave.
+**The cards**
+- Every order has each of its kind's cards exactly once, and no character is on two cards of a kind.
+  The cards of `--drum` or `--kind` are read as exactly the characters that were written, after NFC,
+  apart from the invisible divider U+034F. The sample adds none to them, and takes none away.
+- If a sample is accepted, its lines are grouped into messages as described above. Each message's
+  screen spells all of it from the top left, with cards of each drum's own kind, and is otherwise
+  blank.
+- Once a layout has been read, the sign is exactly as wide as it is, and at least as tall. A drum is of
+  the kind in its row and column, or in the last row if it's below that.
+- Whatever slips, a drum only shows its own kind's cards.
+
+**The orders**
+- The chosen orders' planned time for the whole sample is never more than the originals'.
+- The sign that `run`, `play` or `sound` turns has the orders that `plan` chooses, or the originals
+  with `--keep-order`. It has the motor limit and the slip rate that you gave.
 
 **The motors**
 - No tick of any change powers more motors than the limit, whatever slips.
@@ -104,14 +139,16 @@ to be printed.
 
 ## What's only tested
 
-- Reading the file and the options, which samples are refused, and that the sign is the smallest that
-  fits.
+- Reading the file and the options, including the layout's letters and which kind a `--kind` is for.
+- Which samples are refused, and that the sign is the smallest that fits them and any layout.
+- That a kind with no `--kind` has no spare cards, and starts in rising order.
 - All that's printed or played: the frames, the map of motors, the rows and columns of undetected
   slips, the other figures in a report, the pace of `play` and the sound. That includes that `play`
-  and `sound` go through the messages in order, and that a printed order reads back as `--drum`.
+  and `sound` go through the messages in order, and that a printed order reads back as `--drum` or
+  `--kind`.
 - That messages complete when flaps are missed, and that they're missed at the rate you asked for.
 - That the planner finishes, finds gains, and leaves no swap that would help. Its vector code is
-  compared with the proved timing, which also decides each swap that it proposes.
+  compared with the proved timing, which also decides whether to keep each order that it proposes.
 - The size of a drum, and that `run` needs no more memory for a longer change.
 
 ## What's checked as it runs
