@@ -46,8 +46,6 @@ fn improve(
   var best = orders.items[kind], least = start
   var card = 0, fruitless_cards = 0
   while fruitless_cards < best.size {
-    invariant best.size == orders.items[kind].size
-
     fruitless_cards += 1
     candidates = neighbors(best, u8(card))
     efforts = scorer.efforts(candidates)

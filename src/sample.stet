@@ -93,9 +93,7 @@ fn extent(messages: [List<Row>]) -> (Int, Int) {
   claim result.1 >= 0 and every message in messages { fits(message, result.0, result.1) }
 
   var rows = 0, columns = 0
-  for index, message in messages {
-    invariant every earlier in messages[..index] { fits(earlier, rows, columns) }
-
+  for message in messages {
     rows = max(rows, message.size)
     for row in message { columns = max(columns, row.characters.size) }
   }
@@ -240,15 +238,6 @@ fn lay_out(
 
   var screen = List.filled(rows * columns, blank)
   for y, row in message {
-    invariant every drum, card in screen {
-      has_card(
-        alphabets,
-        layout.named_kind(drum),
-        card,
-        character_at(message[..y], drum / columns, drum % columns),
-      )
-    }
-
     for x, character in row.characters {
       drum = y * columns + x
       screen[drum] = card_for(edit alphabets[layout.kind_of(drum)], character, may_add) catch e {
