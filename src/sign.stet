@@ -173,6 +173,8 @@ fn Sign.tick(edit self) {
 
   @mechanism.begin_tick()
   with Motors = edit @mechanism { @controller.tick() }
+
+  // The prover takes these as invariants of the controller's loop too.
   prove identical(@mechanism.card_counts, @controller.card_counts)
   prove @mechanism.missed >= 0
   prove @mechanism.places.size == @controller.drums.size
