@@ -161,10 +161,12 @@ pub fn Controller.tick(edit self) {
     spec before = @drums
     number = @queue[slot]
     @pulsed = proof_only(@pulsed + [number])
+
+    // Pulsing before the drum is read leaves less to keep in registers, which is measurably faster.
+    saw_home = Motors.pulse(number)
     edit drum = @drums[number]
     earlier = drum
     card_count = @card_counts.at(number)
-    saw_home = Motors.pulse(number)
     drum.count_pulse(saw_home, card_count)
     if saw_home or drum.is_seeking {
       @flaps_left += drum.flaps_left(card_count) - earlier.flaps_left(card_count)

@@ -1,5 +1,4 @@
 // Which kind of drum is at each position of a sign. The drums of one kind share their cards.
-import hint
 
 // A kind is known by its place among the layout's letters.
 pub type Kind = u8
@@ -77,9 +76,8 @@ pub fn ByKind.uniform<T>(take item: T) -> ByKind<T> { ByKind(Layout.uniform(), [
 pub fn ByKind.at<T: Copy>(self, drum: Size) -> read T {
   claim identical(result, @item_for(drum))
 
-  // This is asked for every flap. The hint keeps the search from slowing a sign of one kind.
+  // This is asked for every flap, so a sign of one kind skips the layout.
   if @items.size == 1 { return @items[0] }
-  hint.cold_path()
   @items[@layout.kind_of(drum)]
 }
 

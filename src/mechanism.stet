@@ -1,5 +1,4 @@
 // The simulated hardware: drums that sometimes miss a flap, and their home sensors.
-import hint
 import random
 import ./controller { DrumNumber, Motors }
 import ./layout { ByKind }
@@ -64,12 +63,14 @@ pub Mechanism is Motors {
 
     @powered.push(drum)
     is_missed = @rng.chance(@slip_rate)
-    if is_missed {
-      hint.cold_path()
+    edit drum_place = @places[drum]
+    saw_home = if is_missed {
       @missed += 1
+      false
+    } else {
+      turn(edit drum_place, @card_counts.at(drum))
     }
 
-    saw_home = turn(edit @places[drum], is_missed, @card_counts.at(drum))
     @has_slipped = proof_only(
       @has_slipped.with_item_at(drum, is_missed or (@has_slipped[drum] and not saw_home))
     )
@@ -78,12 +79,11 @@ pub Mechanism is Motors {
 }
 
 // Returns true if the sensor fires, which it does as the home card falls, and not while it shows.
-fn turn(edit place: u8, is_missed: Bool, size: CardCount) -> Bool {
+fn turn(edit place: u8, size: CardCount) -> Bool {
   require place < size
-  claim place == if is_missed { old place } else { (old place + 1) % size }
-  claim result == (not is_missed and place == 0)
+  claim place == (old place + 1) % size
+  claim result == (place == 0)
 
-  if is_missed { return false }
   place = if place == size - 1 { 0 } else { place + 1 }
   place == 0
 }
