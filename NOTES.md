@@ -1,19 +1,28 @@
 # Notes
 
 ## Open questions
-None.
+- May `--careful` choose orders that are slower than the originals? On some samples less risk takes
+  more time: with `--drum=AB`, the messages A, B, B take 0.10 s at a risk of 5, and with BA 0.20 s at
+  a risk of 4. The ticket puts risk first, but doesn't lift rule 2, which SPEC.md promises too. So for
+  now rule 2 wins, and AB stays.
 
 ## Rules that must always hold
 1. Each drum has every character that I need at its position exactly once, and only ever shows its own
    kind's cards.
 2. The orders that I'm given, together, are never slower on my sample than the ones I started with.
    That's the whole sample, shown once from a blank sign with no slips. One message may get slower.
+   This holds with `--careful` too.
 3. No more motors run at once than my power supply allows, whatever kinds of drum share it.
 4. A message isn't declared complete while a slip that was detected is still uncorrected. A slip that
    no sensor has seen doesn't hold it back.
 5. A drum only turns forward, one card at a time.
 6. When no flap is missed, the sign shows exactly my message, in exactly the time that was planned.
 7. A drum takes only a few bytes, with any mix of kinds.
+8. With `--careful`, the chosen orders never have more risk than the originals. A card's place is 0
+   for the blank, 1 for the next card, and so on. The risk is the sum of the places of the cards that
+   my sample shows, over every drum of every message, even where a card stays up.
+9. `run`, `play` and `sound` turn the very orders that `plan` prints for the same options, unless I
+   give `--keep-order`.
 
 ## Other rules
 - Without `--layout`, the sign is as wide as the longest line, counting its spaces, and as tall as the
@@ -40,6 +49,9 @@ None.
   bytes.
 - Orders are judged by the whole sign's time, and then by its flaps. The planner stops only when no
   swap of two cards within one kind helps.
+- With `--careful`, they're judged by the whole sign's risk, then its time, and then its flaps. Only
+  if that ends in orders that are slower than the originals does the planner search again, passing
+  over any swap that would break rule 2.
 - These are bad usage, and are refused before the file is read: an empty or malformed layout, `--drum`
   with `--layout`, `--kind` without it, and a `--kind` that's malformed, has bad cards, is given twice
   for one kind, or names a kind that the layout lacks.
