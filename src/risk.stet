@@ -1,0 +1,58 @@
+// How likely the orders are to leave a wrong card up. No sensor sees a flap that's missed after the
+// blank, so a card is wrong more often the farther it is from there.
+import ./layout { Kind }
+import ./order { Card, Order, Orders, blank, max_cards }
+import ./sample { Sample }
+
+pub fn sample_risk(orders: Orders, sample: Sample) -> Int {
+  claim result == total_risk(orders, sample.messages())
+
+  var total = 0
+  for message in sample.messages() { total += message_risk(orders, message) }
+  total
+}
+
+fn message_risk(orders: Orders, message: [Card]) -> Int {
+  claim result == places(orders, message).sum()
+
+  var total = 0
+  for drum, card in message {
+    invariant total == places(orders, message)[..drum].sum()
+
+    total += orders.at(drum).distance(blank, card)
+  }
+
+  total
+}
+
+// A card that stays up counts again in each message.
+pub spec fn total_risk(orders: Orders, messages: [List<Card>]) -> Int {
+  messages.sum(message => places(orders, message).sum())
+}
+
+// How far each drum's card is after the blank.
+spec fn places(orders: Orders, message: [Card]) -> [Int] {
+  range_list(0, message.size).map(drum => orders.item_for(drum).distance(blank, message[drum]))
+}
+
+// How often the sample shows each card of one kind, which gives an order's risk without going
+// through the messages again.
+pub type Tally { showings: [Int; max_cards] }
+
+pub fn Tally.new(sample: Sample, kind: Kind) -> Tally {
+  var showings = [0; max_cards]
+  for message in sample.messages() {
+    for drum, card in message {
+      if sample.alphabets.layout.kind_of(drum) == kind { showings[card] += 1 }
+    }
+  }
+
+  Tally { showings }
+}
+
+// Returns this kind's share of `sample_risk`, if it had this order.
+pub fn Tally.risk(self, order: Order) -> Int {
+  var total = 0
+  for card in 0..order.size { total += @showings[card] * order.distance(blank, u8(card)) }
+  total
+}
