@@ -51,7 +51,8 @@
   swap of two cards within one kind helps.
 - With `--careful`, they're judged by the whole sign's risk, then its time, and then its flaps. Only
   if that ends in orders that are slower than the originals does the planner search again, passing
-  over any swap that would break rule 2.
+  over any swap that would break rule 2. Either way, the orders have no more risk than those that it
+  chooses without `--careful`.
 - These are bad usage, and are refused before the file is read: an empty or malformed layout, `--drum`
   with `--layout`, `--kind` without it, and a `--kind` that's malformed, has bad cards, is given twice
   for one kind, or names a kind that the layout lacks.

@@ -1,29 +1,82 @@
 // Improves the order of each kind's cards by local swaps, until no swap helps the whole sign.
 import ./layout { Kind }
 import ./order { Card, Order, Orders }
+import ./risk { Tally, sample_risk, total_risk }
 import ./sample { Sample }
 import ./scoring { Scorer }
 import ./timing { Effort, MotorLimit, sample_effort, total_ticks }
 
-// The kinds share the motors, so a new order for one can make a swap worthwhile in any other.
-pub fn plan(sample: Sample, motors: MotorLimit) -> Orders {
+// What a search is after. A careful one puts risk before time, but passes over any orders that take
+// more than `max_ticks`.
+data Goal { is_careful: Bool, max_ticks: Int? = none }
+
+data Score { risk: Int, effort: Effort }  // The risk is 0 if it doesn't count.
+
+fn Goal.is_too_slow(self, effort: Effort) -> Bool {
+  @max_ticks is some(limit) and effort.ticks > limit
+}
+
+// The least is the best.
+fn Goal.rank(self, score: Score) -> (Bool, Int, (Int, Int)) {
+  (@is_too_slow(score.effort), score.risk, score.effort.rank())
+}
+
+fn Goal.score(self, orders: Orders, sample: Sample, motors: MotorLimit) -> Score {
+  risk = if @is_careful { sample_risk(orders, sample) } else { 0 }
+  Score { risk, effort: sample_effort(orders, sample, motors) }
+}
+
+pub fn plan(sample: Sample, motors: MotorLimit, is_careful: Bool = false) -> Orders {
   spec original = sample.original_orders()
   claim sample.has_cards_of(result)
   claim total_ticks(result, sample.screens, motors) <= total_ticks(original, sample.screens, motors)
+  claim if is_careful {
+    total_risk(result, sample.messages()) <= total_risk(original, sample.messages())
+  }
 
-  var best = sample.original_orders()
-  var least = sample_effort(best, sample, motors)
+  if is_careful { safest(sample, motors) } else { fastest(sample, motors) }
+}
+
+fn fastest(sample: Sample, motors: MotorLimit) -> Orders {
+  search(Goal { is_careful: false }, sample.original_orders(), sample, motors)
+}
+
+fn safest(sample: Sample, motors: MotorLimit) -> Orders {
+  original = sample.original_orders()
+  goal = Goal { is_careful: true, max_ticks: sample_effort(original, sample, motors).ticks }
+
+  // The way to orders that are both safer and faster can lead through slower ones.
+  unlimited = search(Goal { ..goal, max_ticks: none }, original, sample, motors)
+  if not goal.is_too_slow(sample_effort(unlimited, sample, motors)) { return unlimited }
+
+  // A limit can stop a search early, so it starts from the fastest orders if they have less risk.
+  fast = fastest(sample, motors)
+  is_safer = sample_risk(fast, sample) < sample_risk(original, sample)
+  search(goal, if is_safer { fast } else { original }, sample, motors)
+}
+
+// The kinds share the motors, so a new order for one can make a swap worthwhile in any other.
+fn search(goal: Goal, start: Orders, sample: Sample, motors: MotorLimit) -> Orders {
+  proved require sample.has_cards_of(start)
+  claim sample.has_cards_of(result)
+  claim goal.rank(goal.score(result, sample, motors))
+    <= goal.rank(goal.score(start, sample, motors))
+
+  var best = start
+  var least = goal.score(best, sample, motors)
   var kind = 0, finished_kinds = 0
   while finished_kinds < best.items.size {
     invariant sample.has_cards_of(best)
-    invariant least.ticks == total_ticks(best, sample.screens, motors)
+    invariant least == goal.score(best, sample, motors)
 
     finished_kinds += 1
-    if improve(best, u8(kind), sample, motors, least) is some(order) {
-      // The vector code only proposes. It's the proved timing that decides.
+    if improve(goal, best, u8(kind), sample, motors, least) is some(order) {
+      // The vector code and the tally only propose. It's the proved score that decides.
       proposal = best.with_item(u8(kind), order)
-      effort = sample_effort(proposal, sample, motors)
-      if effort.rank() < least.rank() { (best, least, finished_kinds) = (proposal, effort, 1) }
+      score = goal.score(proposal, sample, motors)
+      if goal.rank(score) < goal.rank(least) {
+        (best, least, finished_kinds) = (proposal, score, 1)
+      }
     }
 
     kind = (kind + 1) % best.items.size
@@ -34,24 +87,31 @@ pub fn plan(sample: Sample, motors: MotorLimit) -> Orders {
 
 // Moves one kind's cards until no move helps, and returns their order if it beats `start`.
 fn improve(
+  goal: Goal,
   orders: Orders,
   kind: Kind,
   sample: Sample,
   motors: MotorLimit,
-  start: Effort,
+  start: Score,
 ) -> Order? {
   claim if result is some(order) { order.size == orders.items[kind].size }
 
   scorer = Scorer(orders, kind, sample, motors)
+  tally = if goal.is_careful { Tally(sample, kind) } else { none }
+  risk_of_others = start.risk - (tally?.risk(orders.items[kind]) else 0)
   var best = orders.items[kind], least = start
   var card = 0, fruitless_cards = 0
   while fruitless_cards < best.size {
     fruitless_cards += 1
     candidates = neighbors(best, u8(card))
     efforts = scorer.efforts(candidates)
-    if efforts.find_min_by(effort => effort.rank()) is some(at)
-        and efforts[at].rank() < least.rank() {
-      (best, least, fruitless_cards) = (candidates[at], efforts[at], 0)
+    scores = List.filled_by(candidates.size, at => {
+      Score { risk: risk_of_others + (tally?.risk(candidates[at]) else 0), effort: efforts[at] }
+    })
+
+    if scores.find_min_by(score => goal.rank(score)) is some(at)
+        and goal.rank(scores[at]) < goal.rank(least) {
+      (best, least, fruitless_cards) = (candidates[at], scores[at], 0)
     }
 
     card = (card + 1) % best.size

@@ -92,21 +92,99 @@ test "by a model's clock, no swap within any kind helps the whole sign" (
   effort = model_effort(drums, words, motors)
   expect effort == sample_effort(chosen, sample, motors).rank()
   expect effort <= model_effort(originals, words, motors)
+  for nearby in one_swap_away(drums, kinds) { expect effort <= model_effort(nearby, words, motors) }
+}
+
+// Returns the five drums as they'd be after each swap of two cards within one kind.
+fn one_swap_away(drums: [Text], kinds: [KindNumber; 5]) -> List<List<Text>> {
+  var found = List<List<Text>>()
   for column, drum in drums {
     for i in 0..drum.size {
       for j in 0..i {
         var swapped = copy drum.bytes
         swapped.swap(i, j)
-        nearby = List.filled_by(5, at => {
+        found.push(List.filled_by(5, at => {
           if kinds[at] == kinds[column] { swapped.utf8_lossy() } else { drums[at] }
-        })
-
-        expect effort <= model_effort(nearby, words, motors)
+        }))
       }
     }
   }
+
+  found
 }
 
 fn spelled_drums(sample: Sample, orders: Orders) -> List<Text> {
   List.filled_by(5, drum => sample.alphabets.at(drum).spell(orders.at(drum).from_home()))
+}
+
+fn careful_cards(text: Str, drum: Str) -> Text {
+  sample = Sample.parse(text, Alphabet.parse(drum))
+  sample.alphabets.items[0].spell(plan(sample, 8, is_careful: true).items[0].from_home()[1..])
+}
+
+test "a careful plan puts the commonest card first, though another order is faster" {
+  expect careful_cards("C\nB\nB", "ABC") == "BCA"
+}
+
+test "between equal risks, a careful plan takes less time, and then fewer flaps" {
+  // BA takes five ticks and not six, though it drops eleven flaps and not ten.
+  expect careful_cards("  B\nAB\n  A", each("AB", "BA")) == "BA"
+
+  // Both take three ticks, and BA drops four flaps and not five.
+  expect careful_cards("A\n B", each("AB", "BA")) == "BA"
+}
+
+test "with no gain, a careful plan leaves the originals" {
+  expect careful_cards("AB\nBA\nAA", "AB") == "AB"
+  expect careful_cards(" ", "CBA") == "CBA"
+  expect careful_cards(" ", "") == ""
+}
+
+test "a careful plan is never slower than the originals, even for less risk" {
+  // BA has a risk of 4 and not 5, but takes four ticks and not two.
+  expect careful_cards("A\nB\nB", "AB") == "AB"
+
+  // CAB has the least risk, but takes five ticks and not three. The unused card can still move.
+  expect careful_cards("A\nC\nC", "ABC") == "ACB"
+}
+
+test "a careful plan passes through slower orders on its way to the least risk" {
+  sample = Sample.parse("AB\nAD\nED", Alphabet.parse("ABCDE"))
+  expect sample_risk(plan(sample, 8, is_careful: true), sample) == 2 * 1 + 2 * 2 + 3 + 4
+}
+
+test "a careful plan that's held back by time has no more risk than the fastest" {
+  sample = Sample.parse(each("AD\nCA\nCD\nDD", "BB\nAD\nDA\nDB"), Alphabet.parse("ABCDE"))
+  expect sample_risk(plan(sample, 8, is_careful: true), sample)
+    <= sample_risk(plan(sample, 8), sample)
+}
+
+fn model_risk(drums: [Text], words: [Word]) -> Int {
+  words.sum(word => List.filled_by(5, i => model_flaps(drums[i], ' ', spell(word)[i])).sum())
+}
+
+test "by a model, a careful plan is no riskier and no slower, and no swap in that time helps" (
+  words: List<Word>,
+  kinds: [KindNumber; 5],
+  has_spare_cards: Bool,
+  motors: FewMotors,
+) {
+  letters = kinds.map(kind => "{Char("abc"[kind])}").join("")
+  given: List<(Char, Str)> = if has_spare_cards { [('a', "EBDAC")] } else { [] }
+  sample = sample_on(letters, "\n" + words.map(spell).join("\n"), given)
+  drums = spelled_drums(sample, plan(sample, motors, is_careful: true))
+  originals = spelled_drums(sample, sample.original_orders())
+  expect drums.map(drum => drum.bytes.sorted()) == originals.map(drum => drum.bytes.sorted())
+
+  max_ticks = model_effort(originals, words, motors).0
+  (risk, effort) = (model_risk(drums, words), model_effort(drums, words, motors))
+  expect effort.0 <= max_ticks
+  expect drums == originals
+    or (risk, effort) < (model_risk(originals, words), model_effort(originals, words, motors))
+  expect risk <= model_risk(spelled_drums(sample, plan(sample, motors)), words)
+  for nearby in one_swap_away(drums, kinds) {
+    nearby_effort = model_effort(nearby, words, motors)
+    expect nearby_effort.0 > max_ticks
+      or (risk, effort) <= (model_risk(nearby, words), nearby_effort)
+  }
 }
