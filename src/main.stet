@@ -9,6 +9,7 @@ import ./layout { ByKind, Layout }
 import ./mechanism { Faults, Mechanism, SlipRate }
 import ./planner
 import ./report
+import ./risk { total_risk }
 import ./sample { Sample }
 import ./sign { Sign }
 import ./sound { Recording }
@@ -21,6 +22,7 @@ data Options {
   layout: Text?,  // a letter for each column's kind of drum, as in ddcdd or ttttt/ddcdd
   kinds: List<Text>,  // a kind's original cards, as in d=0123456789 (default: those that it shows)
   motors: MotorLimit = 8,  // how many motors may run at once
+  careful: Bool,  // plan for fewer wrong cards, in no more time than the original order takes
   keep_order: Bool,  // simulate the original order, without planning
   slip_rate: SlipRate = 0.001,  // the chance that a simulated flap is missed
   seed: Int = 1,  // chooses which flaps are missed
@@ -57,20 +59,25 @@ claim before Sign.show(sign, _, _) {
 }
 
 // The order that `plan` prints is the one that those signs have.
-claim before report.comparison(sample, chosen, motors) {
+claim before report.comparison(sample, chosen, motors, shows_risk) {
   any cli.read<Options>(_, _, _, _, _) returned options {
-    motors == options.motors and chosen == planner.plan(sample, motors)
+    motors == options.motors
+      and shows_risk == options.careful
+      and chosen == planner.plan(sample, motors, options.careful)
   }
 }
 
 spec fn is_built_for(sign: Sign, sample: Sample, options: Options) -> Bool {
   original = sample.original_orders()
-  sign.orders == (if options.keep_order { original } else { planner.plan(sample, options.motors) })
+  chosen = planner.plan(sample, options.motors, options.careful)
+  sign.orders == (if options.keep_order { original } else { chosen })
     and sample.has_cards_of(sign.orders)
     and sign.controller.motor_limit == options.motors
     and sign.mechanism.slip_rate == options.slip_rate
     and total_ticks(sign.orders, sample.screens, options.motors)
       <= total_ticks(original, sample.screens, options.motors)
+    and (not options.careful
+      or total_risk(sign.orders, sample.messages()) <= total_risk(original, sample.messages()))
 }
 
 // Each of these holds the message for the user.
@@ -136,9 +143,10 @@ fn print(output: [u8]) {
   }
 }
 
-fn print_plan(sample: Sample, motors: MotorLimit) {
-  print(report.heading(sample, motors))
-  print(report.comparison(sample, planner.plan(sample, motors), motors))
+fn print_plan(sample: Sample, options: Options) {
+  print(report.heading(sample, options.motors))
+  chosen = planner.plan(sample, options.motors, options.careful)
+  print(report.comparison(sample, chosen, options.motors, shows_risk: options.careful))
 }
 
 fn build_sign(sample: Sample, options: Options) -> Sign {
@@ -147,7 +155,7 @@ fn build_sign(sample: Sample, options: Options) -> Sign {
   orders = if options.keep_order {
     sample.original_orders()
   } else {
-    planner.plan(sample, options.motors)
+    planner.plan(sample, options.motors, options.careful)
   }
 
   faults = Faults { slip_rate: options.slip_rate, seed: options.seed }
@@ -209,7 +217,7 @@ fn record(sample: Sample, options: Options) -> Recording fails sound.TooLong {
 
 fn execute(options: Options) {
   match options.command {
-    :plan(file) => print_plan(read_sample(file, options), options.motors)
+    :plan(file) => print_plan(read_sample(file, options), options)
     :run(file, run) => print_run(read_sample(file, options), options, run.frames)
     :play(file) => play(read_sample(file, options), options)
     :sound(file) => print_sound(read_sample(file, options), options)

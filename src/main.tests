@@ -421,3 +421,180 @@ test "a bad layout or kind exits with 2, before the file is read" with scenarios
     }
   })
 }
+
+test "with --careful, plan has a column for risk" with scenarios {
+  expected = """
+    5 messages on 1 x 2 drums of 4 cards, with power for 8 motors
+                time  flaps  risk  cards after the blank
+    original  0.60 s     20    22  ABC
+    chosen    0.55 s     15    17  CAB
+
+    """
+  arguments = "plan - --drum=ABC --careful"
+  with_tool(() => {
+    expect run_command(arguments, input: "CC\nBA\nBC\nCA\nAC\n")
+      == CommandResult { stdout: expected }
+  })
+}
+
+test "with a layout, risk is the last column" with scenarios {
+  expected = """
+    5 messages on 1 x 3 drums of 2 kinds, with power for 8 motors
+                time  flaps  risk
+    original  0.55 s     25    27
+    chosen    0.50 s     19    26
+    kind d: 2 drums of 4 cards
+      original  123
+      chosen    132
+    kind p: 1 drum of 3 cards
+      original  AB
+      chosen    BA
+
+    """
+  arguments = "plan - --layout=pdd --careful"
+  with_tool(() => {
+    expect run_command(arguments, input: "B12\nA31\nB23\nB23\nA11\n")
+      == CommandResult { stdout: expected }
+  })
+}
+
+test "between equal risks, --careful chooses less time" with scenarios {
+  expected = """
+    2 messages on 1 x 2 drums of 3 cards, with power for 8 motors
+                time  flaps  risk  cards after the blank
+    original  0.20 s      8     6  AB
+    chosen    0.10 s      4     6  BA
+
+    """
+  arguments = "plan - --drum=AB --careful"
+  with_tool(() => {
+    expect run_command(arguments, input: "BB\nAA\n") == CommandResult { stdout: expected }
+  })
+}
+
+test "with no gain, --careful keeps the original" with scenarios {
+  expected = """
+    3 messages on 1 x 2 drums of 3 cards, with power for 8 motors
+                time  flaps  risk  cards after the blank
+    original  0.30 s      8     8  AB
+    chosen    0.30 s      8     8  AB
+
+    """
+  arguments = "plan - --drum=AB --careful"
+  with_tool(() => {
+    expect run_command(arguments, input: "AB\nBA\nAA\n") == CommandResult { stdout: expected }
+  })
+}
+
+test "a large risk is written and aligned as the flaps are" with scenarios {
+  expected = """
+    2 messages on 1 x 300 drums of 3 cards, with power for 8 motors
+                time  flaps   risk  cards after the blank
+    original  3.75 s    600  1,200  XA
+    chosen    1.90 s    300    600  AX
+
+    """
+  arguments = "plan - --drum=XA --careful"
+  with_tool(() => {
+    expect run_command(arguments, input: ("A".repeat(300) + "\n").repeat(2))
+      == CommandResult { stdout: expected }
+  })
+}
+
+test "run turns the careful order" with scenarios {
+  expected = """
+    3 messages on 1 x 1 drums of 4 cards, with power for 1 motor
+    cards after the blank: BCA
+
+    message 1 settled in 0.10 s
+    ┌───┐
+    │ C │
+    └───┘
+    clatter ██
+    2 flaps fell, 0 missed, 0 slips corrected, 1 motor at most
+
+    message 2 settled in 0.15 s
+    ┌───┐
+    │ B │
+    └───┘
+    clatter ███
+    3 flaps fell, 0 missed, 0 slips corrected, 1 motor at most
+
+    message 3 settled in 0.00 s
+    ┌───┐
+    │ B │
+    └───┘
+    no drum turned
+
+    0.25 s in all, and 0 messages with a wrong card
+
+    """
+  arguments = "run - --motors 1 --slip-rate 0 --drum=ABC --careful"
+  with_tool(() => {
+    expect run_command(arguments, input: "C\nB\nB\n") == CommandResult { stdout: expected }
+  })
+}
+
+test "--keep-order still simulates the original with --careful" with scenarios {
+  expected = """
+    3 messages on 1 x 1 drums of 4 cards, with power for 1 motor
+    cards after the blank: ABC
+
+    message 1 settled in 0.15 s
+    ┌───┐
+    │ C │
+    └───┘
+    clatter ███
+    3 flaps fell, 0 missed, 0 slips corrected, 1 motor at most
+
+    message 2 settled in 0.15 s
+    ┌───┐
+    │ B │
+    └───┘
+    clatter ███
+    3 flaps fell, 0 missed, 0 slips corrected, 1 motor at most
+
+    message 3 settled in 0.00 s
+    ┌───┐
+    │ B │
+    └───┘
+    no drum turned
+
+    0.30 s in all, and 0 messages with a wrong card
+
+    """
+  arguments = "run - --motors 1 --slip-rate 0 --drum=ABC --careful --keep-order"
+  with_tool(() => {
+    expect run_command(arguments, input: "C\nB\nB\n") == CommandResult { stdout: expected }
+  })
+}
+
+test "--careful keeps the original if less risk would be slower" with scenarios {
+  expected = """
+    3 messages on 1 x 1 drums of 3 cards, with power for 8 motors
+                time  flaps  risk  cards after the blank
+    original  0.10 s      2     5  AB
+    chosen    0.10 s      2     5  AB
+
+    """
+  arguments = "plan - --drum=AB --careful"
+  with_tool(() => {
+    expect run_command(arguments, input: "A\nB\nB\n") == CommandResult { stdout: expected }
+  })
+}
+
+// The careful order, BCA, is neither the original nor the fastest, which is CBA.
+test "play and sound turn the careful order" with scenarios {
+  options = "stays --layout=p --kind=p=ABC --slip-rate 0 --careful"
+  frames = [" ", "B", "C", "A", " ", "B"].map(card => "┌───┐\n│ {card} │\n└───┘\n")
+  with_tool(() => {
+    write_file("stays", "C\nB\nB\n")
+    player = start_command("play {options}", has_terminal: true)
+    expect player.wait_for_exit(1m) == 0
+    expect player.terminal_output().replace("\r", "") == frames.join("\u{1b}[3F")
+
+    recorder = start_command("sound {options}")
+    expect recorder.wait_for_exit(1m) == 0
+    expect recorder.stdout_bytes().size == 44 + (2 + 3 + 3 * 24) * 2400
+  })
+}

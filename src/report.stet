@@ -4,6 +4,7 @@ import unicode
 import ./clatter { Clatter }
 import ./frame
 import ./order { Card, Orders }
+import ./risk { sample_risk }
 import ./sample { Sample }
 import ./sign { Change, Sign }
 import ./timing { MotorLimit, sample_effort, tick_time, total_ticks }
@@ -21,17 +22,24 @@ pub fn heading(sample: Sample, motors: MotorLimit) -> Text {
 }
 
 // With a layout, the kinds' cards follow the table. With none, the cards are its last column.
-pub fn comparison(sample: Sample, chosen: Orders, motors: MotorLimit) -> Text {
+pub fn comparison(sample: Sample, chosen: Orders, motors: MotorLimit, shows_risk: Bool) -> Text {
   var rows: List<List<Text>> = [["", "time", "flaps"]]
+  var alignments: List<unicode.Align> = [:left, :right, :right]
+  if shows_risk {
+    rows[0].push("risk")
+    alignments.push(:right)
+  }
+
   if not sample.has_layout { rows[0].push("cards after the blank") }
   for (name, orders) in [("original", sample.original_orders()), ("chosen", chosen)] {
     effort = sample_effort(orders, sample, motors)
     var row: List<Text> = [name, seconds(effort.ticks), effort.flaps.with_commas()]
+    if shows_risk { row.push(sample_risk(orders, sample).with_commas()) }
     if not sample.has_layout { row.push(cards(sample, orders, 0)) }
     rows.push(row)
   }
 
-  times = unicode.format_table(rows, [:left, :right, :right])
+  times = unicode.format_table(rows, alignments)
   if sample.has_layout { times + kind_comparison(sample, chosen) } else { times }
 }
 
