@@ -21,6 +21,21 @@ fn Goal.rank(self, score: Score) -> (Bool, Int, (Int, Int)) {
   (@is_too_slow(score.effort), score.risk, score.effort.rank())
 }
 
+// The rank of some orders, apart from their flaps.
+spec fn Goal.standing(
+  self,
+  orders: Orders,
+  sample: Sample,
+  motors: MotorLimit,
+) -> (Bool, Int, Int) {
+  ticks = total_ticks(orders, sample.screens, motors)
+  (@max_ticks is some(limit) and ticks > limit, @counted_risk(orders, sample), ticks)
+}
+
+spec fn Goal.counted_risk(self, orders: Orders, sample: Sample) -> Int {
+  if @is_careful { total_risk(orders, sample.messages()) } else { 0 }
+}
+
 fn Goal.score(self, orders: Orders, sample: Sample, motors: MotorLimit) -> Score {
   risk = if @is_careful { sample_risk(orders, sample) } else { 0 }
   Score { risk, effort: sample_effort(orders, sample, motors) }
@@ -59,15 +74,15 @@ fn safest(sample: Sample, motors: MotorLimit) -> Orders {
 fn search(goal: Goal, start: Orders, sample: Sample, motors: MotorLimit) -> Orders {
   proved require sample.has_cards_of(start)
   claim sample.has_cards_of(result)
-  claim goal.rank(goal.score(result, sample, motors))
-    <= goal.rank(goal.score(start, sample, motors))
+  claim goal.standing(result, sample, motors) <= goal.standing(start, sample, motors)
 
   var best = start
   var least = goal.score(best, sample, motors)
   var kind = 0, finished_kinds = 0
   while finished_kinds < best.items.size {
     invariant sample.has_cards_of(best)
-    invariant least == goal.score(best, sample, motors)
+    invariant least.effort.ticks == total_ticks(best, sample.screens, motors)
+    invariant least.risk == goal.counted_risk(best, sample)
 
     finished_kinds += 1
     if improve(goal, best, u8(kind), sample, motors, least) is some(order) {
