@@ -58,8 +58,21 @@ check_layout() {
   eval "expect_planned_time --motors $motors --layout=$layout --keep-order" $kinds
 }
 
+check_careful() {
+  "$PROGRAM" plan sample --careful "$@" > plan
+  original=$(awk '/^original/ { print $2 }' plan)
+  planned=$(awk '/^chosen/ { print $2 }' plan)
+  original_risk=$(awk '/^original/ { print $5 }' plan | tr -d ,)
+  risk=$(awk '/^chosen/ { print $5 }' plan | tr -d ,)
+  [ "$risk" -lt "$original_risk" ] || { echo "no gain: $(cat plan)"; exit 1; }
+  awk "BEGIN { exit !($planned <= $original) }" || { echo "slower: $(cat plan)"; exit 1; }
+
+  expect_planned_time --careful "$@"
+}
+
 messages 5000 10 32 > sample
 check_sample 24
+check_careful --motors 24
 
 # Kind g is past the end of every line, so it has only the blank.
 check_layout 24 ttttttttttttttttttttttttttttttttg/aaaaaaaaaaaaaaaabbbbbbbbbbbbbbbbg
@@ -67,4 +80,6 @@ check_layout 24 ttttttttttttttttttttttttttttttttg/aaaaaaaaaaaaaaaabbbbbbbbbbbbbb
 # A million drums share a few motors.
 messages 2 1000 1000 > sample
 check_sample 16
-check_layout 16 "$(awk 'BEGIN { for (pair = 0; pair < 500; pair++) printf "ab" }')"
+stripes=$(awk 'BEGIN { for (pair = 0; pair < 500; pair++) printf "ab" }')
+check_layout 16 "$stripes"
+check_careful --motors 16 --layout="$stripes"
