@@ -74,6 +74,25 @@ Rows may differ, as in `--layout=ttttt/ddcdd`, and the last repeats down the sig
 longer than the layout is refused. A kind gets just the characters that your sample shows on its
 drums, so kind d has no 6 here. To give it cards of your own, add `--kind=d=0123456789`.
 
+## Show fewer wrong cards
+
+The farther a card is from the blank, the more flaps can be missed unseen on the way to it. Its place
+is 0 for the blank, 1 for the next card, and so on. The *risk* is the sum of the places of the cards
+that your sample shows, over every drum of every message. `--careful` plans for less risk, and between
+equal risks for less time, and then fewer flaps. All four commands take it, with or without a layout.
+
+    $ tmp/flapboard plan samples/cafe.txt --careful
+    7 messages on 1 x 12 drums of 37 cards, with power for 8 motors
+                 time  flaps  risk  cards after the blank
+    original  11.35 s  1,431   790  ABCDEFGHIJKLMNOPQRSTUVWXYZ0123456789
+    chosen    11.20 s  1,165   427  ONESTAGDRFHCIMPLKUBQJVWXYZ0123456789
+
+Over seeds 1 to 100, this order has 43 messages with a wrong card. The original has 57, and the fast
+order, which takes 8.40 s, has 113.
+
+A careful order is still never slower than the original. Where the least risk would take longer than
+that, you get as little as the planner can find in the original's time, which may be the original.
+
 ## Options and limits
 
 | Option | Meaning | Default |
@@ -82,6 +101,7 @@ drums, so kind d has no 6 here. To give it cards of your own, add `--kind=d=0123
 | `--layout=ROWS` | The kind of each column's drums, from a to z, in place of `--drum` | All drums are alike |
 | `--kind=d=CARDS` | Kind d's original cards after the blank, up to 255 | Those that its drums show, in rising order |
 | `--motors N` | How many motors may run at once | 8 |
+| `--careful` | Plan for fewer wrong cards, in no more time than the original takes | |
 | `--keep-order` | Simulate the original order, without planning | |
 | `--slip-rate P` | The chance that a simulated flap is missed | 0.001 |
 | `--seed N` | Chooses which flaps are missed | 1 |
@@ -93,7 +113,8 @@ A drum of any kind takes four bytes, and four more while it's in the queue for p
 turns. Each message of the sample takes a byte for every drum of the sign. The planner needs four
 bytes for each drum, tries 32 orders at a time in vector lanes, and plans 100,000 departure boards of
 320 drums in 4 seconds on four cores. It goes round the kinds until none gains, so on random text two
-kinds take up to twice as long, and 26 about twenty times.
+kinds take up to twice as long, and 26 about twenty times. `--careful` may search three times, and
+took up to six times as long on the samples that were tried.
 
 ## What's proved
 
@@ -111,9 +132,13 @@ All of this holds with any mix of kinds. Without a layout, the drums are all of 
 - Whatever slips, a drum only shows its own kind's cards.
 
 **The orders**
-- The chosen orders' planned time for the whole sample is never more than the originals'.
-- The sign that `run`, `play` or `sound` turns has the orders that `plan` chooses, or the originals
-  with `--keep-order`. It has the motor limit and the slip rate that you gave.
+- The chosen orders' planned time for the whole sample is never more than the originals', with or
+  without `--careful`.
+- With `--careful`, the chosen orders never have more risk than the originals. The risk that `plan`
+  works out is the sum described above.
+- The sign that `run`, `play` or `sound` turns has the orders that `plan` chooses for the same
+  options, or the originals with `--keep-order`. It has the motor limit and the slip rate that you
+  gave.
 
 **The motors**
 - No tick of any change powers more motors than the limit, whatever slips.
@@ -149,6 +174,8 @@ to be printed.
 - That messages complete when flaps are missed, and that they're missed at the rate you asked for.
 - That the planner finishes, finds gains, and leaves no swap that would help. Its vector code is
   compared with the proved timing, which also decides whether to keep each order that it proposes.
+- That `--careful` lowers the risk, breaks ties by time and then flaps, keeps the originals if it finds
+  no gain, and has no more risk than the fast orders.
 - The size of a drum, and that `run` needs no more memory for a longer change.
 
 ## What's checked as it runs
