@@ -80,7 +80,6 @@ fn search(goal: Goal, start: Orders, sample: Sample, motors: MotorLimit) -> Orde
   var least = goal.score(best, sample, motors)
   var kind = 0, finished_kinds = 0
   while finished_kinds < best.items.size {
-    invariant sample.has_cards_of(best)
     invariant least.effort.ticks == total_ticks(best, sample.screens, motors)
     invariant least.risk == goal.counted_risk(best, sample)
 

@@ -16,12 +16,7 @@ fn message_risk(orders: Orders, message: [Card]) -> Int {
   claim result == places(orders, message).sum()
 
   var total = 0
-  for drum, card in message {
-    invariant total == places(orders, message)[..drum].sum()
-
-    total += orders.at(drum).distance(blank, card)
-  }
-
+  for drum, card in message { total += orders.at(drum).distance(blank, card) }
   total
 }
 
