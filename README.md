@@ -122,20 +122,22 @@ All of this holds with any mix of kinds. Without a layout, the drums are all of 
 
 **The cards**
 - Every order has each of its kind's cards exactly once, and no character is on two cards of a kind.
-  The cards of `--drum` or `--kind` are read as exactly the characters that were written, after NFC,
-  apart from the invisible divider U+034F. The sample adds none to them, and takes none away.
-- If a sample is accepted, its lines are grouped into messages as described above. Each message's
-  screen spells all of it from the top left, with cards of each drum's own kind, and is otherwise
-  blank.
+- The cards of `--drum` or `--kind` are exactly the characters that you wrote, and the sample adds none
+  and takes none away. Text is first put in Unicode's composed form (NFC), and the invisible divider
+  U+034F is skipped in a list of cards.
+- If a sample is accepted, its lines are grouped into messages as described above. Each message is laid
+  out in full from the top left, on cards of each drum's own kind, and the rest of the sign is blank.
 - Once a layout has been read, the sign is exactly as wide as it is, and at least as tall. A drum is of
   the kind in its row and column, or in the last row if it's below that.
 - Whatever slips, a drum only shows its own kind's cards.
 
 **The orders**
-- The chosen orders' planned time for the whole sample is never more than the originals', with or
-  without `--careful`.
+- The chosen orders' planned time is never more than the originals', with or without `--careful`.
+  That's the time for the whole sample, from a blank sign, with no missed flap. One message may get
+  slower.
 - With `--careful`, the chosen orders never have more risk than the originals. The risk that `plan`
-  works out is the sum described above.
+  works out is the sum described above. That less risk means fewer wrong cards isn't proved, and no test
+  checks it. It was only measured, as on the cafe sample above.
 - The sign that `run`, `play` or `sound` turns has the orders that `plan` chooses for the same
   options, or the originals with `--keep-order`. It has the motor limit and the slip rate that you
   gave.
@@ -145,9 +147,9 @@ All of this holds with any mix of kinds. Without a layout, the drums are all of 
 - In a tick, no drum is pulsed twice. Each stays where it is, or is powered and turns forward one card.
 
 **Slips**
-- A sensor that's silent when home is due marks its drum, and no drum is marked unless it has missed
-  a flap. The mark is cleared only when the drum is really at home, and a message isn't complete
-  while any drum is marked.
+- A slip is detected when a drum should have reached its blank card and its sensor stays silent. That
+  never happens unless the drum has missed a flap.
+- A message isn't complete until every drum with a detected slip has really come round to its blank.
 - When a message is complete, a drum shows the wrong card only if it has missed a flap since its blank
   card last fell.
 - As long as no flap has been missed, each change ends with exactly the message showing, in exactly
@@ -156,7 +158,8 @@ All of this holds with any mix of kinds. Without a layout, the drums are all of 
   works out is then the sample's planned time, with no wrong card.
 
 **The sound**
-- `sound` stops simulating by the first tick that a WAV file couldn't hold, whatever slips.
+- Whatever slips, `sound` stops simulating at a fixed limit, which is about a day of sound. That this
+  is just what a WAV file can hold is only tested.
 
 The proofs are about the simulated drums, whose sensors never fail. They start from the file's text,
 take Stet's libraries on trust for line endings and NFC, and stop at the cards and numbers that are
@@ -166,14 +169,15 @@ to be printed.
 
 - Reading the file and the options, including the layout's letters and which kind a `--kind` is for.
 - Which samples are refused, and that the sign is the smallest that fits them and any layout.
-- That a kind with no `--kind` has no spare cards, and starts in rising order.
-- All that's printed or played: the frames, the map of motors, the rows and columns of undetected
-  slips, the other figures in a report, the pace of `play` and the sound. That includes that `play`
-  and `sound` go through the messages in order, and that a printed order reads back as `--drum` or
-  `--kind`.
+- The original cards, where you don't give them: that the default drum starts with A-Z and 0-9, and
+  that a kind with no `--kind` has no spare cards, and starts in rising order.
+- All that's printed or played: the table and orders of `plan`, the frames, the map of motors, the rows
+  and columns of undetected slips, the other figures in a report, the pace of `play` and the sound.
+  That includes that `play` and `sound` go through the messages in order, and that a printed order
+  reads back as `--drum` or `--kind`.
 - That messages complete when flaps are missed, and that they're missed at the rate you asked for.
-- That the planner finishes, finds gains, and leaves no swap that would help. Its vector code is
-  compared with the proved timing, which also decides whether to keep each order that it proposes.
+- That the planner finishes, finds gains, and leaves no swap that would help. Its search isn't proved.
+  Each order that it finds is scored again by proved code, and is kept only if it's better.
 - That `--careful` lowers the risk, breaks ties by time and then flaps, keeps the originals if it finds
   no gain, and has no more risk than the fast orders.
 - The size of a drum, and that `run` needs no more memory for a longer change.
