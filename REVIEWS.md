@@ -46,3 +46,57 @@
   its input, extreme numbers, repeated options, a full disk, and closed input and output.
 - Drums of 256 cards, 100,000 messages, a slip rate of 0.99999, and a sound too long for a WAV file.
   `--careful` took up to nine times as long as the fast plan, where README.md reports six.
+
+## 2027-01-08, at 04db0c3 (a second look at the same code)
+
+Bug 1 above hasn't been fixed, and its questions are still open. Times are on four cores.
+
+### Bugs
+
+1. **A file of 1 KB takes over a minute to plan, if one large drum steps through its cards.** The answer
+   was right in the end.
+
+       python3 -c "import random; b=[chr(0x4e00+i) for i in range(255)]; random.Random(1).shuffle(b); print('\n'.join(b))" > cards
+       tmp/main plan cards --layout=a
+
+   That's 255 messages of one character each, on a drum within the limit. It should take a few seconds at
+   most: the best order is just that of the file, and 1,000 lines of 12 characters on 256 cards take 3 s.
+   It took 110 s and 95 s, on one core and with no progress shown, and 150 s with `--careful`. With 60,
+   120 and 180 cards it took 0.1 s, 3.4 s and 22 s. A classroom sign that shows the 240 kanji of Japan's
+   first two school years, a year at a time and in the order of their readings, took 45 s. The case is
+   narrow: the same kanji took under a second at two or four to a line, or when `--drum` gave them in
+   the file's order. Unlike the bug above, it needs only one kind.
+
+### For the owner to decide
+
+- **Is it all right that `--careful` does little for a sign that already has the fast order?** This is
+  the open question in NOTES.md again. On the cafe sample with
+  `--drum=DJYABXWKRNCQVGIHZSTPMOLFU0123456789E`, which is what `plan` chooses, it only lowers the risk from
+  1,185 to 1,131, where it reaches 427 from the default drum. Over seeds 1 to 100, that's 98 messages
+  with a wrong card against 43. Nothing says that the original's time held it back.
+- **Should Hebrew and Arabic be laid out from the right?** They're accepted, and the first letter goes on
+  the leftmost drum: with `--layout=abcd`, the line `שלום` puts `ש` on kind a. A real sign would spell the word
+  backward, and a terminal that reorders such text would hide that. Reversing each line in the file gets round it.
+- **How long may a large plan take?** README.md gives 4 s for 100,000 departure boards of 320 drums, and
+  mine took 12 s. With 256 cards, 10,000 lines of 12 characters took 14 s, or 53 s with `--careful`, and
+  100,000 such lines took 198 s.
+- **Should one message that's far taller than the rest get a warning?** Add 5,000 one-line messages to a file
+  of 1,000 boards, and they're read as one message of 5,000 rows, to which every board is padded. `plan`
+  took 35 s, where each part alone takes 0.3 s or less. On a small scale, `samples/departures.txt` joined to
+  itself is 11 messages of 6 rows, since it doesn't end in `---`. Only the heading gives that away in `plan`.
+
+### Tried, with nothing wrong
+
+- That nothing changed without `--careful`, against a build of c56fc21: the same bytes and exit codes from
+  `plan`, `run` and `sound` on 3,000 random samples, and the same bytes on five large inputs, in times
+  within a tenth of each other. One core and four chose the same order.
+- That on 1,720 small samples, the fast order never beat the careful one at equal or less risk.
+  README.md's tables for the departures, its third cafe message, and its counts of 43, 57 and 113.
+- 141,449 letters, digits, symbols and spacing marks, 120 to a drum. Each was shown as written and read back
+  by `--kind`, but for 232 Hangul jamo with no width, which are refused as NOTES.md says.
+- The WAV's samples, with 1 to 100,000 motors: its length fits its header, and next to nothing clips
+  (under 0.001%). The rate of missed flaps over 319 million pulses, at 0.001, 0.00001 and 0.0000001.
+- `play` in tmux, with wide cards in a window that just fits, and its pace, typed messages, Ctrl-C, SIGTERM and
+  SIGHUP. Pressing Enter while it plays leaves a spare top border, and does no other harm.
+- Links, a loop of links, a slow pipe, a folder, odd file names, a file cut inside a character, UTF-16,
+  and output appended to the input file.
