@@ -1,0 +1,61 @@
+#!/usr/bin/env python3
+# Checks that plans don't take too long, in the built program. Each limit is in seconds of processor
+# time on the machine of README.md's figures, and is stretched for a slower one.
+import math
+import os
+import random
+import resource
+import string
+import subprocess
+import sys
+
+PROGRAM = os.environ["PROGRAM"]
+LETTERS_AND_DIGITS = string.ascii_letters + string.digits
+
+
+def processor_time(lines, arguments, limit=600):
+    """Runs the program on these lines, and stops it soon after the limit."""
+    seconds = math.floor(limit) + 1
+    before = os.times()
+    done = subprocess.run(
+        [PROGRAM, *arguments, "-"],
+        input="".join(line + "\n" for line in lines).encode(),
+        stdout=subprocess.DEVNULL,
+        preexec_fn=lambda: resource.setrlimit(resource.RLIMIT_CPU, (seconds, seconds)),
+    )
+    used = os.times().children_user - before.children_user
+    if done.returncode != 0 and used <= limit:
+        sys.exit(f"{' '.join(arguments)}: ended with {done.returncode} after {used:.1f} s")
+    return used
+
+
+def random_lines(rng, cards, count, columns):
+    return ["".join(rng.choices(cards, k=columns)) for _ in range(count)]
+
+
+def machine_slowness():
+    """Times a simulation, in which the planner has no part."""
+    lines = random_lines(random.Random(0), LETTERS_AND_DIGITS, 50_000, 26)
+    return max(1, processor_time(lines, ["run", "--keep-order"]) / 0.4)
+
+
+def expect_plan_within(limit, name, lines, *options):
+    if processor_time(lines, ["plan", *options], limit * slowness) > limit * slowness:
+        too_slow.append(f"{name}, {' '.join(options)}: took over {limit * slowness:.1f} s")
+
+
+def check_many_kinds():
+    lines = random_lines(random.Random(1), LETTERS_AND_DIGITS, 10_000, 26)
+    expect_plan_within(14, "10,000 lines", lines, f"--layout={string.ascii_lowercase}")
+
+
+# Only an optimized build has this file beside it.
+if not os.path.exists(PROGRAM + ".needs"):
+    with open(os.environ["SKIP_FILE"], "w") as reason:
+        reason.write("a development build can't be timed, so add --thorough")
+    sys.exit()
+
+slowness = machine_slowness()
+too_slow = []
+check_many_kinds()
+sys.exit("\n".join(too_slow) or None)
