@@ -33,6 +33,10 @@ def random_lines(rng, cards, count, columns):
     return ["".join(rng.choices(cards, k=columns)) for _ in range(count)]
 
 
+def maybe_careful(rng):
+    return rng.choice([[], ["--careful"]])
+
+
 def machine_slowness():
     """Times a simulation, in which the planner has no part."""
     lines = random_lines(random.Random(0), LETTERS_AND_DIGITS, 50_000, 26)
@@ -49,6 +53,19 @@ def check_many_kinds():
     expect_plan_within(14, "10,000 lines", lines, f"--layout={string.ascii_lowercase}")
 
 
+def check_any_layout():
+    """However a sign's drums are shared among kinds, 100,000 characters take only seconds."""
+    rng = random.Random(2)
+    for _ in range(10):
+        columns = rng.randint(4, 40)
+        kinds = rng.randint(2, min(columns, 26))
+        layout = "".join(string.ascii_lowercase[column % kinds] for column in range(columns))
+        cards = LETTERS_AND_DIGITS[: rng.randint(40, 62)]
+        lines = random_lines(rng, cards, 100_000 // columns, columns)
+        options = [f"--layout={layout}", f"--motors={rng.choice([1, 3, 8, 100])}"]
+        expect_plan_within(4, f"{len(cards)} cards", lines, *options, *maybe_careful(rng))
+
+
 # Only an optimized build has this file beside it.
 if not os.path.exists(PROGRAM + ".needs"):
     with open(os.environ["SKIP_FILE"], "w") as reason:
@@ -58,4 +75,5 @@ if not os.path.exists(PROGRAM + ".needs"):
 slowness = machine_slowness()
 too_slow = []
 check_many_kinds()
+check_any_layout()
 sys.exit("\n".join(too_slow) or None)
