@@ -1,5 +1,6 @@
 import random
 import ./alphabet { Alphabet }
+import ./helpers { sample_on }
 import ./layout { ByKind, Layout }
 import ./timing { sample_effort }
 
@@ -46,6 +47,28 @@ test "each lane gives the plain answer" (
 
 test "so does a sample of several blocks and several parts" {
   expect_plain_efforts(each(40, 256), each(256, 257, 600), 130, 8, 1)
+}
+
+test "so does a narrow sign, whose blocks have several changes" {
+  expect_plain_efforts(256, each(1, 3, 128), 300, each(1, 7), 1)
+}
+
+test "a narrow kind's block holds the longest journeys that there are" {
+  alphabet = alphabet_of(256)
+  drums = each(1, 256)
+  lines = List.filled_by(512, at => alphabet.spell(List.filled(drums, u8(255 - at % 256))))
+  sample = Sample.parse(lines.join("\n"), alphabet)
+  expect Scorer(sample.original_orders(), 0, sample, 1).efforts([Order.original(256)])
+    == [Effort { ticks: 512 * 255 * drums, flaps: 512 * 255 * drums }]
+}
+
+test "one drum among very many gives the plain answer, with any power" {
+  sample = sample_on("a" + "b".repeat(70_000), "C{"B".repeat(70_000)}\nAA\nBA")
+  motors = each(1, 300, 65_535, 65_536, 70_000, Int.max_value())
+  orders = sample.original_orders()
+  kind: Kind = each(0, 1)
+  expect Scorer(orders, kind, sample, motors).efforts([orders.items[kind]])
+    == [sample_effort(orders, sample, motors)]
 }
 
 test "a block holds the longest journeys that there are" {
