@@ -11,6 +11,7 @@ import sys
 
 PROGRAM = os.environ["PROGRAM"]
 LETTERS_AND_DIGITS = string.ascii_letters + string.digits
+MOST_CARDS = [chr(0x4E00 + card) for card in range(255)]
 
 
 def processor_time(lines, arguments, limit=600):
@@ -66,6 +67,13 @@ def check_any_layout():
         expect_plan_within(4, f"{len(cards)} cards", lines, *options, *maybe_careful(rng))
 
 
+def check_flash_cards():
+    cards = list(MOST_CARDS)
+    random.Random(1).shuffle(cards)
+    expect_plan_within(5, "flash cards", cards, "--layout=a")
+    expect_plan_within(5, "flash cards", cards, "--layout=a", "--careful")
+
+
 # Only an optimized build has this file beside it.
 if not os.path.exists(PROGRAM + ".needs"):
     with open(os.environ["SKIP_FILE"], "w") as reason:
@@ -76,4 +84,5 @@ slowness = machine_slowness()
 too_slow = []
 check_many_kinds()
 check_any_layout()
+check_flash_cards()
 sys.exit("\n".join(too_slow) or None)
