@@ -74,6 +74,21 @@ def check_flash_cards():
     expect_plan_within(5, "flash cards", cards, "--layout=a", "--careful")
 
 
+def check_any_stepping():
+    """However large drums step through their cards, they take only seconds."""
+    rng = random.Random(3)
+    for _ in range(24):
+        cards = rng.sample(MOST_CARDS, rng.randint(200, 255))
+        hold, laps = rng.randint(1, 3), rng.randint(1, 4)
+        steps = [card for card in cards for _ in range(hold)] * laps
+        start = rng.choice([0, rng.randrange(len(cards))])
+        strays = rng.choices(cards, k=rng.choice([0, 0, 1, 3]))
+        layout = rng.choice(["a", "aa", "ab", "abc"])
+        lines = [card * len(layout) for card in strays + steps[start:]]
+        name = f"{len(lines)} steps through {len(cards)} cards"
+        expect_plan_within(5, name, lines, f"--layout={layout}", *maybe_careful(rng))
+
+
 # Only an optimized build has this file beside it.
 if not os.path.exists(PROGRAM + ".needs"):
     with open(os.environ["SKIP_FILE"], "w") as reason:
@@ -85,4 +100,5 @@ too_slow = []
 check_many_kinds()
 check_any_layout()
 check_flash_cards()
+check_any_stepping()
 sys.exit("\n".join(too_slow) or None)
