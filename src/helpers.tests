@@ -1,4 +1,5 @@
 // Small worlds for generated tests, in which drums often want the same cards and the same motors.
+import random
 import ./alphabet { Alphabet }
 import ./layout { ByKind, Layout }
 import ./order { CardCount, Order, Orders }
@@ -14,6 +15,12 @@ pub const small_drum = " ABCDE"
 
 // The original order for a sign whose drums are all alike.
 pub fn drums_of(cards: CardCount) -> Orders { ByKind.uniform(Order.original(cards)) }
+
+pub fn shuffled_order(cards: CardCount, seed: Int) -> Order {
+  var rng = random.new(seed), order = Order.original(cards)
+  for card in 0..cards { order.swap(u8(card), u8(rng.below(cards))) }
+  order
+}
 
 pub fn spell(word: Word) -> Text { word.map(letter => "{Char(small_drum[letter])}").join("") }
 

@@ -1,6 +1,7 @@
 // Improves the order of each kind's cards by local swaps, until no swap helps the whole sign.
 import ./layout { Kind }
-import ./order { Card, Order, Orders }
+import ./moves { after_move, moves_of }
+import ./order { Order, Orders }
 import ./risk { Tally, sample_risk, total_risk }
 import ./sample { Sample }
 import ./scoring { Scorer }
@@ -117,42 +118,20 @@ fn improve(
   var card = 0, fruitless_cards = 0
   while fruitless_cards < best.size {
     fruitless_cards += 1
-    candidates = neighbors(best, u8(card))
-    efforts = scorer.efforts(candidates)
-    scores = List.filled_by(candidates.size, at => {
-      Score { risk: risk_of_others + (tally?.risk(candidates[at]) else 0), effort: efforts[at] }
+    moves = moves_of(u8(card), best.size)
+    efforts = scorer.efforts(best, u8(card), moves)
+    risks = tally?.risks(best, u8(card), moves) else List.filled(moves.size, 0)
+    scores = List.filled_by(moves.size, at => {
+      Score { risk: risk_of_others + risks[at], effort: efforts[at] }
     })
 
     if scores.find_min_by(score => goal.rank(score)) is some(at)
         and goal.rank(scores[at]) < goal.rank(least) {
-      (best, least, fruitless_cards) = (candidates[at], scores[at], 0)
+      (best, least, fruitless_cards) = (after_move(best, u8(card), moves[at]), scores[at], 0)
     }
 
     card = (card + 1) % best.size
   }
 
   if least == start { none } else { best }
-}
-
-// Returns each order in which the card has traded places with a later one of the alphabet, or has
-// been carried forward by swapping it with one neighbor after another.
-fn neighbors(order: Order, card: Card) -> List<Order> {
-  require card < order.size
-  claim every neighbor in result { neighbor.size == order.size }
-
-  var found = List<Order>()
-  for other in Int(card) + 1..order.size {
-    var traded = order
-    traded.swap(card, u8(other))
-    found.push(traded)
-  }
-
-  // After passing every other card, it would be back where it began.
-  var carried = order
-  for _ in 0..order.size - 2 {
-    carried.swap(card, carried.card_after(card, 1))
-    found.push(carried)
-  }
-
-  found
 }

@@ -1,6 +1,7 @@
 // How likely the orders are to leave a wrong card up. No sensor sees a flap that's missed after the
 // blank, so a card is wrong more often the farther it is from there.
 import ./layout { Kind }
+import ./moves { Move, after_move }
 import ./order { Card, Order, Orders, blank, max_cards }
 import ./sample { Sample }
 
@@ -50,4 +51,26 @@ pub fn Tally.risk(self, order: Order) -> Int {
   var total = 0
   for card in 0..order.size { total += @showings[card] * order.distance(blank, u8(card)) }
   total
+}
+
+// Returns `risk` for the order after each of these moves.
+pub fn Tally.risks(self, order: Order, card: Card, moves: [Move]) -> List<Int> {
+  var carried = order, by_cards_passed: List<Int> = [@risk(order)]
+  for passed in 0..order.size - 2 {
+    next = carried.card_after(card, 1)
+    by_cards_passed.push(@risk_after_swap(carried, by_cards_passed[passed], card, next))
+    carried.swap(card, next)
+  }
+
+  moves.map(move => match move {
+    :trade(other) => @risk_after_swap(order, by_cards_passed[0], card, other)
+    :carry(passed) => by_cards_passed[passed]
+  })
+}
+
+// Only the two cards change their places, unless one is the blank that they're all counted from.
+fn Tally.risk_after_swap(self, order: Order, risk_before: Int, a: Card, b: Card) -> Int {
+  if a == blank or b == blank { return @risk(after_move(order, a, :trade(b))) }
+  gap = order.distance(blank, b) - order.distance(blank, a)
+  risk_before + gap * (@showings[a] - @showings[b])
 }

@@ -1,5 +1,6 @@
-import ./helpers { Word, drums_of, sample_on, spell }
+import ./helpers { Word, drums_of, sample_on, shuffled_order, small_sample, spell }
 import ./layout { ByKind }
+import ./moves { moves_of }
 
 test "a card's risk is its place after the blank, again for each message that shows it" {
   expect sample_risk(drums_of(37), Sample.parse(" ")) == 0
@@ -33,4 +34,13 @@ test "the kinds' tallies add up to the whole sign's risk" (
 
   shares = List.filled_by(3, kind => Tally(sample, u8(kind)).risk(orders.items[kind]))
   expect shares.sum() == sample_risk(orders, sample)
+}
+
+test "each move gets the plain risk of the order after it" (words: List<Word>, seed: Int) {
+  sample = small_sample(words)
+  order = shuffled_order(6, seed)
+  card = u8(each(0..6))
+  moves = moves_of(card, 6)
+  expect Tally(sample, 0).risks(order, card, moves)
+    == moves.map(move => sample_risk(ByKind.uniform(after_move(order, card, move)), sample))
 }

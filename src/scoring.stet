@@ -3,16 +3,13 @@
 import parallel
 import cpu/simd512
 import ./layout { Kind }
-import ./order { Card, CardCount, Order, Orders, max_cards }
+import ./moves { Move, Places, lanes, side_by_side }
+import ./order { Card, CardCount, Order, Orders }
 import ./sample { Sample }
 import ./timing { Effort, MotorLimit, fewest_ticks }
 
-const lanes = 32
 const drums_per_block = 256    // The flaps of this many journeys fit in a u16.
 const drums_per_part = 16_384  // Less work than this isn't worth another thread.
-
-// Each card's place in each lane's order.
-type Places = [[u8; lanes]; max_cards]
 
 // What one kind's drums can do in a change before they hold up the other kinds: how far any one of
 // them can turn, and how many flaps the motors have time for.
@@ -56,25 +53,16 @@ pub fn Scorer.new(orders: Orders, kind: Kind, sample: Sample, limit: MotorLimit)
   Scorer { screens, motors, size: orders.items[kind].size, drums, others, slacks }
 }
 
-// Returns what `timing.sample_effort` would if the kind had each of these orders.
-pub fn Scorer.efforts(self, orders: [Order]) -> List<Effort> {
-  require orders.all(order => order.size == @size)
+// Returns what `timing.sample_effort` would if the kind had the order after each of these moves.
+pub fn Scorer.efforts(self, order: Order, card: Card, moves: [Move]) -> List<Effort> {
+  require order.size == @size
 
   var found = List<Effort>()
-  for batch in orders.chunks(lanes) {
-    found.extend(@batch_efforts(side_by_side(batch))[..batch.size])
+  for batch in moves.chunks(lanes) {
+    found.extend(@batch_efforts(side_by_side(order, card, batch))[..batch.size])
   }
 
   found
-}
-
-fn side_by_side(orders: [Order]) -> Places {
-  var places = [[u8(0); lanes]; max_cards]
-  for lane, order in orders {
-    for card in 0..order.size { places[card][lane] = order.places[card] }
-  }
-
-  places
 }
 
 fn Scorer.batch_efforts(self, places: Places) -> [Effort; lanes] {

@@ -1,7 +1,9 @@
 import random
 import ./alphabet { Alphabet }
-import ./helpers { sample_on }
+import ./helpers { sample_on, shuffled_order }
 import ./layout { ByKind, Layout }
+import ./moves { after_move, moves_of }
+import ./order { max_cards }
 import ./timing { sample_effort }
 
 fn alphabet_of(cards: CardCount) -> Alphabet {
@@ -11,6 +13,21 @@ fn alphabet_of(cards: CardCount) -> Alphabet {
   }
 
   alphabet
+}
+
+// Times any orders, and not only those that are one move apart.
+fn Scorer.efforts_of(self, orders: [Order]) -> List<Effort> {
+  var found = List<Effort>()
+  for batch in orders.chunks(lanes) {
+    var places = [[u8(0); lanes]; max_cards]
+    for lane, order in batch {
+      for card in 0..order.size { places[card][lane] = order.places[card] }
+    }
+
+    found.extend(@batch_efforts(places)[..batch.size])
+  }
+
+  found
 }
 
 fn expect_plain_efforts(
@@ -32,7 +49,7 @@ fn expect_plain_efforts(
     orders.push(order)
   }
 
-  expect Scorer(sample.original_orders(), 0, sample, motors).efforts(orders)
+  expect Scorer(sample.original_orders(), 0, sample, motors).efforts_of(orders)
     == orders.map(each => sample_effort(ByKind.uniform(each), sample, motors))
 }
 
@@ -58,7 +75,7 @@ test "a narrow kind's block holds the longest journeys that there are" {
   drums = each(1, 256)
   lines = List.filled_by(512, at => alphabet.spell(List.filled(drums, u8(255 - at % 256))))
   sample = Sample.parse(lines.join("\n"), alphabet)
-  expect Scorer(sample.original_orders(), 0, sample, 1).efforts([Order.original(256)])
+  expect Scorer(sample.original_orders(), 0, sample, 1).efforts_of([Order.original(256)])
     == [Effort { ticks: 512 * 255 * drums, flaps: 512 * 255 * drums }]
 }
 
@@ -67,14 +84,14 @@ test "one drum among very many gives the plain answer, with any power" {
   motors = each(1, 300, 65_535, 65_536, 70_000, Int.max_value())
   orders = sample.original_orders()
   kind: Kind = each(0, 1)
-  expect Scorer(orders, kind, sample, motors).efforts([orders.items[kind]])
+  expect Scorer(orders, kind, sample, motors).efforts_of([orders.items[kind]])
     == [sample_effort(orders, sample, motors)]
 }
 
 test "a block holds the longest journeys that there are" {
   alphabet = alphabet_of(256)
   sample = Sample.parse(alphabet.spell([255; 1000]), alphabet)
-  expect Scorer(sample.original_orders(), 0, sample, 2).efforts([Order.original(256)])
+  expect Scorer(sample.original_orders(), 0, sample, 2).efforts_of([Order.original(256)])
     == [Effort { ticks: 127_500, flaps: 255_000 }]
 }
 
@@ -104,8 +121,19 @@ test "with several kinds, each lane gives the plain answer for the whole sign" (
       candidates.push(order)
     }
 
-    expect Scorer(orders, kind, sample, motors).efforts(candidates)
+    expect Scorer(orders, kind, sample, motors).efforts_of(candidates)
       == candidates.map(each => sample_effort(orders.with_item(kind, each), sample, motors))
     orders = orders.with_item(kind, order)
   }
+}
+
+test "each move gets the plain answer for the order after it" (motors: MotorLimit, seed: Int) {
+  sample = Sample.parse("FLAT WHITE\nTEA 2\nSOLD OUT")
+  order = shuffled_order(37, seed)
+  card: Card = each(0, 5, 36)
+  moves = moves_of(card, 37)
+  expect Scorer(sample.original_orders(), 0, sample, motors).efforts(order, card, moves)
+    == moves.map(
+      move => sample_effort(ByKind.uniform(after_move(order, card, move)), sample, motors)
+    )
 }
