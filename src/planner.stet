@@ -7,6 +7,10 @@ import ./sample { Sample }
 import ./scoring { Scorer }
 import ./timing { Effort, MotorLimit, sample_effort, total_ticks }
 
+// A search that has gone round a kind's cards this often tries a leap. An earlier one could set a
+// quick search off on a long way.
+const patient_rounds = 32
+
 // What a search is after. A careful one puts risk before time, but passes over any orders that take
 // more than `max_ticks`.
 data Goal { is_careful: Bool, max_ticks: Int? = none }
@@ -109,29 +113,59 @@ fn improve(
   motors: MotorLimit,
   start: Score,
 ) -> Order? {
+  proved require sample.has_cards_of(orders)
   claim if result is some(order) { order.size == orders.items[kind].size }
 
   scorer = Scorer(orders, kind, sample, motors)
   tally = if goal.is_careful { Tally(sample, kind) } else { none }
   risk_of_others = start.risk - (tally?.risk(orders.items[kind]) else 0)
   var best = orders.items[kind], least = start
-  var card = 0, fruitless_cards = 0
+  var turn = 0, fruitless_cards = 0
   while fruitless_cards < best.size {
+    // If a drum steps through its cards, long runs of them have to change places. That would take
+    // hundreds of rounds of moving one card at a time.
+    if turn == patient_rounds * best.size {
+      as_shown = order_of_appearance(sample, kind)
+      score = goal.score(orders.with_item(kind, as_shown), sample, motors)
+      if goal.rank(score) < goal.rank(least) {
+        (best, least, fruitless_cards) = (as_shown, score, 0)
+      }
+    }
+
+    card = u8(turn % best.size)
     fruitless_cards += 1
-    moves = moves_of(u8(card), best.size)
-    efforts = scorer.efforts(best, u8(card), moves)
-    risks = tally?.risks(best, u8(card), moves) else List.filled(moves.size, 0)
+    moves = moves_of(card, best.size)
+    efforts = scorer.efforts(best, card, moves)
+    risks = tally?.risks(best, card, moves) else List.filled(moves.size, 0)
     scores = List.filled_by(moves.size, at => {
       Score { risk: risk_of_others + risks[at], effort: efforts[at] }
     })
 
     if scores.find_min_by(score => goal.rank(score)) is some(at)
         and goal.rank(scores[at]) < goal.rank(least) {
-      (best, least, fruitless_cards) = (after_move(best, u8(card), moves[at]), scores[at], 0)
+      (best, least, fruitless_cards) = (after_move(best, card, moves[at]), scores[at], 0)
     }
 
-    card = (card + 1) % best.size
+    turn += 1
   }
 
   if least == start { none } else { best }
+}
+
+// Returns the kind's cards in the order that the sample first shows them, taking a drum at a time.
+fn order_of_appearance(sample: Sample, kind: Kind) -> Order {
+  claim result.size == sample.alphabets.items[kind].size()
+
+  var order = Order.original(sample.alphabets.items[kind].size()), placed = 1
+  for drum in 0..sample.drum_count {
+    if sample.alphabets.layout.kind_of(drum) != kind { continue }
+    for message in sample.messages() {
+      if order.places[message[drum]] >= placed {
+        order.swap(message[drum], order.cards[placed])
+        placed += 1
+      }
+    }
+  }
+
+  order
 }

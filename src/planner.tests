@@ -1,3 +1,4 @@
+import random
 import ./alphabet { Alphabet }
 import ./helpers { FewMotors, Word, drums_of, sample_on, small_drum, small_sample, spell }
 
@@ -52,6 +53,29 @@ test "of two orders that take the same time, the one that drops fewer flaps is c
 test "drums of one or two cards have only one order" {
   expect plan(Sample.parse(" ", Alphabet.parse("")), 1).items[0].from_home() == [0]
   expect plan(Sample.parse("X", Alphabet.parse("X")), 1).items[0].from_home() == [0, 1]
+}
+
+test "the order of appearance takes a kind's drums in turn, and leaves spare cards last" {
+  sample = sample_on("aba", "D1 \nB2E\nD1A", [('a', "ABCDE")])
+  expect sample.alphabets.items[0].spell(order_of_appearance(sample, 0).from_home()) == " DBEAC"
+}
+
+test "a search that leaps still stops only when no swap helps" {
+  // This search creeps for long enough to leap. The stray card in front makes the leap fall short.
+  var cards = List.filled_by(90, at => "{Char(u8('!' + at))}"), rng = random.new(1)
+  rng.shuffle(edit cards)
+  sample = sample_on("a", "{cards[30]}\n{cards.join("\n")}")
+  goal = Goal { is_careful: each(false, true) }
+  chosen = search(goal, sample.original_orders(), sample, 8)
+  least = goal.rank(goal.score(chosen, sample, 8))
+  expect least
+    < goal.rank(goal.score(chosen.with_item(0, order_of_appearance(sample, 0)), sample, 8))
+  for a in 0..=cards.size {
+    for b in 0..a {
+      swapped = chosen.with_item(0, after_move(chosen.items[0], u8(a), :trade(u8(b))))
+      expect least <= goal.rank(goal.score(swapped, sample, 8))
+    }
+  }
 }
 
 test "by a model's clock, the plan is no slower, and no swap would speed it up" (
