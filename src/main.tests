@@ -569,15 +569,109 @@ test "--keep-order still simulates the original with --careful" with scenarios {
   })
 }
 
-test "--careful keeps the original if less risk would be slower" with scenarios {
+test "--careful keeps the original if less risk would be slower, and says so" with scenarios {
   expected = """
     3 messages on 1 x 1 drums of 3 cards, with power for 8 motors
                 time  flaps  risk  cards after the blank
     original  0.10 s      2     5  AB
     chosen    0.10 s      2     5  AB
+    slower orders can lower the risk to 4
 
     """
   arguments = "plan - --drum=AB --careful"
+  with_tool(() => {
+    expect run_command(arguments, input: "A\nB\nB\n") == CommandResult { stdout: expected }
+  })
+}
+
+test "a careful plan that gains may still be held back" with scenarios {
+  expected = """
+    4 messages on 1 x 2 drums of 4 cards, with power for 8 motors
+                time  flaps  risk  cards after the blank
+    original  0.45 s     14    20  ABC
+    chosen    0.35 s     12    15  BCA
+    slower orders can lower the risk to 12
+
+    """
+  with_tool(() => {
+    expect run_command("plan - --drum=ABC --careful", input: "BC\nCA\nBC\nCC\n")
+      == CommandResult { stdout: expected }
+  })
+}
+
+test "the least risk comes after the kinds" with scenarios {
+  expected = """
+    4 messages on 1 x 2 drums of 2 kinds, with power for 8 motors
+                time  flaps  risk
+    original  0.35 s     11    16
+    chosen    0.30 s      8    13
+    kind d: 1 drum of 4 cards
+      original  123
+      chosen    231
+    kind p: 1 drum of 3 cards
+      original  AB
+      chosen    BA
+    slower orders can lower the risk to 12
+
+    """
+  with_tool(() => {
+    expect run_command("plan - --layout=pd --careful", input: "B2\nB3\nB1\nA3\n")
+      == CommandResult { stdout: expected }
+  })
+}
+
+test "the least risk is written as in the table" with scenarios {
+  expected = """
+    3 messages on 1 x 300 drums of 3 cards, with power for 8 motors
+                time  flaps   risk  cards after the blank
+    original  3.80 s    600  1,500  AB
+    chosen    3.80 s    600  1,500  AB
+    slower orders can lower the risk to 1,200
+
+    """
+  input = ["A", "B", "B"].map(card => card.repeat(300) + "\n").join("")
+  with_tool(() => {
+    expect run_command("plan - --drum=AB --careful", input: input)
+      == CommandResult { stdout: expected }
+  })
+}
+
+test "a shop is told what the original's time cost it" with scenarios {
+  with_tool(() => {
+    plan = run_command("plan - --careful", input: "OPEN\nWELCOME\n GOOD NIGHT\nCLOSED\n").stdout
+    expect plan.ends_with("\nslower orders can lower the risk to 140\n")
+  })
+}
+
+test "run doesn't say that a careful order was held back" with scenarios {
+  expected = """
+    3 messages on 1 x 1 drums of 3 cards, with power for 1 motor
+    cards after the blank: AB
+
+    message 1 settled in 0.05 s
+    ┌───┐
+    │ A │
+    └───┘
+    clatter █
+    1 flap fell, 0 missed, 0 slips corrected, 1 motor at most
+
+    message 2 settled in 0.05 s
+    ┌───┐
+    │ B │
+    └───┘
+    clatter █
+    1 flap fell, 0 missed, 0 slips corrected, 1 motor at most
+
+    message 3 settled in 0.00 s
+    ┌───┐
+    │ B │
+    └───┘
+    no drum turned
+
+    0.10 s in all, and 0 messages with a wrong card
+
+    """
+  arguments = "run - --drum=AB --careful --motors 1 --slip-rate 0"
   with_tool(() => {
     expect run_command(arguments, input: "A\nB\nB\n") == CommandResult { stdout: expected }
   })
