@@ -1,6 +1,7 @@
 import tasks
-import ./helpers { FewMotors, Page, Side, page_sample, sample_on, spell }
+import ./helpers { FewMotors, Page, Side, Word, page_sample, sample_on, spell }
 import ./mechanism { Faults }
+import ./planner
 
 test "an undetected slip is named by its row and column" {
   sample = Sample.parse("ABC\nDEF\n---\nABB\nCEF\n")
@@ -89,4 +90,46 @@ test "however long a run takes, its memory depends only on the drums" (
   })
 
   expect last_line.contains(" s in all, and ")
+}
+
+fn arrangements(cards: [u8]) -> List<List<u8>> {
+  if cards.is_empty() { return [[]] }
+  cards.flat_map(
+    first => arrangements(cards.filter(card => card != first)).map(rest => [first] + rest)
+  )
+}
+
+// Tries every order of one kind's cards, on the characters that its drums show.
+fn model_least_risk(shown: [u8]) -> Int {
+  risks = arrangements("ABCDE").map(cards => shown.sum(card => (cards.find(card) else -1) + 1))
+  risks.min() else panic("there's always an order")
+}
+
+test "a careful plan names the least risk of all orders, just when it has more" (
+  words: List<Word>,
+  is_kind_b: [Bool; 5],
+  has_spare_cards: Bool,
+  motors: FewMotors,
+) {
+  var shown: [List<u8>; 2] = [[], []]
+  for word in words {
+    for column, character in spell(word).bytes { shown[Int(is_kind_b[column])].push(character) }
+  }
+
+  least = shown.sum(model_least_risk)
+  letters = is_kind_b.map(is_b => if is_b { "b" } else { "a" }).join("")
+  given: List<(Char, Str)> = if has_spare_cards { [('a', "EBDAC")] } else { [] }
+  sample = sample_on(letters, "\n" + words.map(spell).join("\n"), given)
+  chosen = planner.plan(sample, motors, is_careful: true)
+  risk = sample_risk(chosen, sample)
+  expect least <= risk
+
+  careful = comparison(sample, chosen, motors, shows_risk: true)
+  if risk == least {
+    expect not careful.contains("slower")
+  } else {
+    expect careful.ends_with("\nslower orders can lower the risk to {least.with_commas()}\n")
+  }
+
+  expect not comparison(sample, chosen, motors, shows_risk: false).contains("slower")
 }
