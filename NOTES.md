@@ -1,11 +1,5 @@
 # Notes
 
-## Open questions
-- May `--careful` choose orders that are slower than the originals? On some samples less risk takes
-  more time: with `--drum=AB`, the messages A, B, B take 0.10 s at a risk of 5, and with BA 0.20 s at
-  a risk of 4. The ticket puts risk first, but doesn't lift rule 2, which SPEC.md promises too. So for
-  now rule 2 wins, and AB stays.
-
 ## Rules that must always hold
 1. Each drum has every character that I need at its position exactly once, and only ever shows its own
    kind's cards.
@@ -23,6 +17,11 @@
    my sample shows, over every drum of every message, even where a card stays up.
 9. `run`, `play` and `sound` turn the very orders that `plan` prints for the same options, unless I
    give `--keep-order`.
+10. The planner stops only when no swap of two cards within one kind helps. A swap that would break
+    rule 2 doesn't help.
+11. `plan --careful` ends with "slower orders can lower the risk to N" exactly when some orders of the
+    same cards have less risk than the chosen ones, and no orders have less than N. Nothing else
+    prints that line.
 
 ## Other rules
 - Without `--layout`, the sign is as wide as the longest line, counting its spaces, and as tall as the
@@ -47,12 +46,13 @@
   they're all printed with an invisible U+034F between them, which both options skip.
 - A drum of any kind holds at most 256 cards, and a sign 2^32 drums, so that a drum fits in its few
   bytes.
-- Orders are judged by the whole sign's time, and then by its flaps. The planner stops only when no
-  swap of two cards within one kind helps.
+- Orders are judged by the whole sign's time, and then by its flaps.
 - With `--careful`, they're judged by the whole sign's risk, then its time, and then its flaps. Only
   if that ends in orders that are slower than the originals does the planner search again, passing
   over any swap that would break rule 2. Either way, the orders have no more risk than those that it
   chooses without `--careful`.
+- The line about slower orders goes by risk alone. Many orders can share the least risk, and the planner
+  doesn't time them all, so now and then one of them is no slower after all.
 - These are bad usage, and are refused before the file is read: an empty or malformed layout, `--drum`
   with `--layout`, `--kind` without it, and a `--kind` that's malformed, has bad cards, is given twice
   for one kind, or names a kind that the layout lacks.

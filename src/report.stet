@@ -4,7 +4,7 @@ import unicode
 import ./clatter { Clatter }
 import ./frame
 import ./order { Card, Orders }
-import ./risk { sample_risk }
+import ./risk { least_risk, sample_risk }
 import ./sample { Sample }
 import ./sign { Change, Sign }
 import ./timing { MotorLimit, sample_effort, tick_time, total_ticks }
@@ -39,8 +39,18 @@ pub fn comparison(sample: Sample, chosen: Orders, motors: MotorLimit, shows_risk
     rows.push(row)
   }
 
-  times = unicode.format_table(rows, alignments)
-  if sample.has_layout { times + kind_comparison(sample, chosen) } else { times }
+  var text = unicode.format_table(rows, alignments)
+  if sample.has_layout { text.add(kind_comparison(sample, chosen)) }
+  if shows_risk {
+    least = least_risk(sample)
+    if least < sample_risk(chosen, sample) { text.add(held_back_note(least)) }
+  }
+
+  text
+}
+
+fn held_back_note(least: Int) -> Text {
+  "slower orders can lower the risk to {least.with_commas()}\n"
 }
 
 fn kind_comparison(sample: Sample, chosen: Orders) -> Text {

@@ -1,8 +1,8 @@
 // How likely the orders are to leave a wrong card up. No sensor sees a flap that's missed after the
 // blank, so a card is wrong more often the farther it is from there.
-import ./layout { Kind }
+import ./layout { ByKind, Kind }
 import ./moves { Move, after_move }
-import ./order { Card, Order, Orders, blank, max_cards }
+import ./order { Card, CardCount, Order, Orders, blank, max_cards }
 import ./sample { Sample }
 
 pub fn sample_risk(orders: Orders, sample: Sample) -> Int {
@@ -31,6 +31,18 @@ spec fn places(orders: Orders, message: [Card]) -> [Int] {
   range_list(0, message.size).map(drum => orders.item_for(drum).distance(blank, message[drum]))
 }
 
+// Returns the lowest risk that any orders of the sample's cards have, whatever their time.
+pub fn least_risk(sample: Sample) -> Int { sample_risk(least_risky_orders(sample), sample) }
+
+fn least_risky_orders(sample: Sample) -> Orders {
+  alphabets = sample.alphabets
+  orders = List.filled_by(alphabets.items.size, kind => {
+    Tally(sample, u8(kind)).commonest_first(alphabets.items[kind].size())
+  })
+
+  ByKind(alphabets.layout, orders)
+}
+
 // How often the sample shows each card of one kind, which gives an order's risk without going
 // through the messages again.
 pub type Tally { showings: [Int; max_cards] }
@@ -44,6 +56,19 @@ pub fn Tally.new(sample: Sample, kind: Kind) -> Tally {
   }
 
   Tally { showings }
+}
+
+// After the blank, each place gets the commonest of the cards that are left.
+fn Tally.commonest_first(self, size: CardCount) -> Order {
+  var order = Order.original(size)
+  for place in 1..size {
+    for later in place + 1..size {
+      (card, rival) = (order.cards[place], order.cards[later])
+      if @showings[rival] > @showings[card] { order.swap(card, rival) }
+    }
+  }
+
+  order
 }
 
 // Returns this kind's share of `sample_risk`, if it had this order.
