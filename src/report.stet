@@ -4,7 +4,7 @@ import unicode
 import ./clatter { Clatter }
 import ./frame
 import ./order { Card, Orders }
-import ./risk { least_risk, sample_risk }
+import ./risk { is_least_risk, least_risk, sample_risk, total_risk }
 import ./sample { Sample }
 import ./sign { Change, Sign }
 import ./timing { MotorLimit, sample_effort, tick_time, total_ticks }
@@ -23,6 +23,15 @@ pub fn heading(sample: Sample, motors: MotorLimit) -> Text {
 
 // With a layout, the kinds' cards follow the table. With none, the cards are its last column.
 pub fn comparison(sample: Sample, chosen: Orders, motors: MotorLimit, shows_risk: Bool) -> Text {
+  // A careful plan has the note exactly when some orders have less risk, and it names the least.
+  claim (held_back_note called)
+    == (shows_risk and any orders: Orders {
+      sample.has_cards_of(orders)
+        and total_risk(orders, sample.messages()) < total_risk(chosen, sample.messages())
+    })
+
+  claim before held_back_note(least) { is_least_risk(least, sample) }
+
   var rows: List<List<Text>> = [["", "time", "flaps"]]
   var alignments: List<unicode.Align> = [:left, :right, :right]
   if shows_risk {

@@ -1,6 +1,8 @@
 // How likely the orders are to leave a wrong card up. No sensor sees a flap that's missed after the
 // blank, so a card is wrong more often the farther it is from there.
-import ./layout { ByKind, Kind }
+part proofs/risk
+
+import ./layout { ByKind, Kind, Layout }
 import ./moves { Move, after_move }
 import ./order { Card, CardCount, Order, Orders, blank, max_cards }
 import ./sample { Sample }
@@ -32,15 +34,41 @@ spec fn places(orders: Orders, message: [Card]) -> [Int] {
 }
 
 // Returns the lowest risk that any orders of the sample's cards have, whatever their time.
-pub fn least_risk(sample: Sample) -> Int { sample_risk(least_risky_orders(sample), sample) }
+pub fn least_risk(sample: Sample) -> Int {
+  claim is_least_risk(result, sample)
+
+  best = least_risky_orders(sample)
+  prove every other: Orders {
+    if sample.has_cards_of(other) {
+      total_risk(best, sample.messages()) <= total_risk(other, sample.messages())
+    }
+  } by {
+    if sample.has_cards_of(other) { none_has_less_risk(best, other, sample) }
+  }
+
+  sample_risk(best, sample)
+}
+
+// Some orders of the sample's cards have this risk, and none have less.
+pub spec fn is_least_risk(risk: Int, sample: Sample) -> Bool {
+  (any orders: Orders {
+    sample.has_cards_of(orders) and total_risk(orders, sample.messages()) == risk
+  })
+    and every orders: Orders {
+      if sample.has_cards_of(orders) { risk <= total_risk(orders, sample.messages()) }
+    }
+}
 
 fn least_risky_orders(sample: Sample) -> Orders {
-  alphabets = sample.alphabets
-  orders = List.filled_by(alphabets.items.size, kind => {
-    Tally(sample, u8(kind)).commonest_first(alphabets.items[kind].size())
-  })
+  claim sample.has_cards_of(result)
+  claim every kind, order in result.items { suits(order, sample, kind) }
 
-  ByKind(alphabets.layout, orders)
+  var orders = List<Order>()
+  for kind, alphabet in sample.alphabets.items {
+    orders.push(Tally(sample, u8(kind)).commonest_first(alphabet.size()))
+  }
+
+  ByKind(sample.alphabets.layout, orders)
 }
 
 // How often the sample shows each card of one kind, which gives an order's risk without going
@@ -48,9 +76,24 @@ fn least_risky_orders(sample: Sample) -> Orders {
 pub type Tally { showings: [Int; max_cards] }
 
 pub fn Tally.new(sample: Sample, kind: Kind) -> Tally {
+  spec layout = sample.alphabets.layout
+  claim every card in 0..max_cards {
+    result.showings[card] == showings_of(layout, kind, card, sample.messages())
+  }
+
   var showings = [0; max_cards]
-  for message in sample.messages() {
+  for index, message in sample.messages() {
+    invariant every each in 0..max_cards {
+      showings[each] == showings_of(layout, kind, each, sample.messages()[..index])
+    }
+
+    spec before = showings
     for drum, card in message {
+      invariant every each in 0..max_cards {
+        showings[each]
+          == before[each] + range_list(0, drum).sum(at => is_shown(layout, kind, each, message, at))
+      }
+
       if sample.alphabets.layout.kind_of(drum) == kind { showings[card] += 1 }
     }
   }
@@ -60,9 +103,30 @@ pub fn Tally.new(sample: Sample, kind: Kind) -> Tally {
 
 // After the blank, each place gets the commonest of the cards that are left.
 fn Tally.commonest_first(self, size: CardCount) -> Order {
+  claim result.size == size
+  claim every a in 1..size {
+    every b in 1..size {
+      if place_of(result, a) < place_of(result, b) { @showings[a] >= @showings[b] }
+    }
+  }
+
   var order = Order.original(size)
   for place in 1..size {
+    invariant order.size == size and order.cards[0] == blank
+    invariant every a in 1..place {
+      every b in a..size { @showings[order.cards[a]] >= @showings[order.cards[b]] }
+    }
+
     for later in place + 1..size {
+      invariant order.size == size and order.cards[0] == blank
+      invariant every a in 1..place {
+        every b in a..size { @showings[order.cards[a]] >= @showings[order.cards[b]] }
+      }
+
+      invariant every b in place..later {
+        @showings[order.cards[place]] >= @showings[order.cards[b]]
+      }
+
       (card, rival) = (order.cards[place], order.cards[later])
       if @showings[rival] > @showings[card] { order.swap(card, rival) }
     }
