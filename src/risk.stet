@@ -113,12 +113,8 @@ fn Tally.commonest_first(self, size: CardCount) -> Order {
   var order = Order.original(size)
   for place in 1..size {
     invariant order.size == size and order.cards[0] == blank
-    invariant every a in 1..place {
-      every b in a..size { @showings[order.cards[a]] >= @showings[order.cards[b]] }
-    }
 
     for later in place + 1..size {
-      invariant order.size == size and order.cards[0] == blank
       invariant every a in 1..place {
         every b in a..size { @showings[order.cards[a]] >= @showings[order.cards[b]] }
       }

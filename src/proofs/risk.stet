@@ -38,8 +38,6 @@ spec fn is_commonest_first(order: Order, weight: fn(Int) -> Int) -> Bool {
 proof fn sum_of_one(size: Int, at: Int, term: fn(Int) -> Int) {
   require 0 <= at < size, every i in 0..size { i == at or term(i) == 0 }
   claim range_list(0, size).sum(term) == term(at)
-
-  sum_differs_at(range_list(0, size), at, term, _ => 0)
 }
 
 // Each place has one card, so a sum over the cards' places is the same for every order.
@@ -95,10 +93,8 @@ proof fn stays_put(best: Order, weight: fn(Int) -> Int, card: Int, place: Int) {
 
   if place > own {
     stays_put(best, weight, card, place - 1)
-    prove weight(best.card_after(blank, place - 1)) <= weight(card)
   } else if place < own {
     stays_put(best, weight, card, place + 1)
-    prove weight(best.card_after(blank, place)) >= weight(card)
   }
 }
 
@@ -146,6 +142,7 @@ spec fn can_show(orders: Orders, message: [Card]) -> Bool {
   every drum, card in message { card < orders.item_for(drum).size }
 }
 
+// The next four lemmas regroup the risk, first by kinds, and then by each kind's cards.
 proof fn message_by_kinds(orders: Orders, message: [Card]) {
   spec kinds = range_list(0, orders.items.size)
   spec drums = range_list(0, message.size)
@@ -217,18 +214,6 @@ proof fn message_by_cards(orders: Orders, kind: Int, order: Order, message: [Car
     )
   }
 
-  prove every card in cards {
-    times_shown(layout, kind, card, message) * place_of(order, card)
-      == drums.sum(drum => is_shown(layout, kind, card, message, drum) * place_of(order, card))
-  } by {
-    sum_scaled(
-      drums,
-      place_of(order, card),
-      drum => is_shown(layout, kind, card, message, drum),
-      drum => is_shown(layout, kind, card, message, drum) * place_of(order, card),
-    )
-  }
-
   sum_by_rows_or_columns(
     drums,
     cards,
@@ -254,18 +239,6 @@ proof fn kind_by_cards(orders: Orders, kind: Int, order: Order, messages: [List<
     message_by_cards(orders, kind, order, message)
   }
 
-  prove every card in cards {
-    showings_of(layout, kind, card, messages) * place_of(order, card)
-      == messages.sum(message => times_shown(layout, kind, card, message) * place_of(order, card))
-  } by {
-    sum_scaled(
-      messages,
-      place_of(order, card),
-      message => times_shown(layout, kind, card, message),
-      message => times_shown(layout, kind, card, message) * place_of(order, card),
-    )
-  }
-
   sum_by_rows_or_columns(
     messages,
     cards,
@@ -275,6 +248,7 @@ proof fn kind_by_cards(orders: Orders, kind: Int, order: Order, messages: [List<
   )
 }
 
+// The order has this kind's cards from the commonest in the sample to the rarest.
 spec fn suits(order: Order, sample: Sample, kind: Int) -> Bool {
   is_commonest_first(
     order,
