@@ -106,6 +106,13 @@ that, you get as little as the planner can find in the original's time, which ma
 | `--slip-rate P` | The chance that a simulated flap is missed | 0.001 |
 | `--seed N` | Chooses which flaps are missed | 1 |
 
+A line of `---`, even with spaces after it, is always a divider, and can't be shown. One is enough to
+make all the other lines rows, so `123`, `---`, `456`, `789` is two messages, and the second has two
+rows.
+
+Characters fill the drums from the left, in the file's order. So a line of a right-to-left script,
+such as Hebrew or Arabic, must be written reversed.
+
 It exits with 1 for bad messages, 2 for a bad command line or a file that can't be read, and 3 if
 its results couldn't be written. If their reader goes away, as with `| head`, it exits with 141.
 

@@ -643,6 +643,14 @@ test "a shop is told what the original's time cost it" with scenarios {
   })
 }
 
+test "a drum with its commonest cards first keeps the least risk" with scenarios {
+  arguments = "plan - --careful --drum=OECDGLNHIMPSTWABFJKQRUVXYZ0123456789"
+  with_tool(() => {
+    plan = run_command(arguments, input: "OPEN\nWELCOME\n GOOD NIGHT\nCLOSED\n").stdout
+    expect plan.lines().size == 4 and plan.lines()[3].contains(" 140 ")
+  })
+}
+
 test "run doesn't say that a careful order was held back" with scenarios {
   expected = """
     3 messages on 1 x 1 drums of 3 cards, with power for 1 motor
@@ -690,5 +698,42 @@ test "play and sound turn the careful order" with scenarios {
     recorder = start_command("sound {options}")
     expect recorder.wait_for_exit(1m) == 0
     expect recorder.stdout_bytes().size == 44 + (2 + 3 + 3 * 24) * 2400
+  })
+}
+
+test "a line of --- is a divider, even with spaces after it and a card to show it" with scenarios {
+  expected = """
+    2 messages on 2 x 3 drums of 1 kind, with power for 8 motors
+                time  flaps
+    original  0.10 s      6
+    chosen    0.10 s      6
+    kind d: 6 drums of 3 cards
+      original  1-
+      chosen    1-
+
+    """
+  with_tool(() => {
+    expect run_command("plan - --layout=ddd --kind=d=1-", input: "111\n--- \n111\n111\n")
+      == CommandResult { stdout: expected }
+  })
+}
+
+test "right-to-left text fills the drums from the left too" with scenarios {
+  expected = """
+    1 message on 1 x 2 drums of 2 kinds, with power for 8 motors
+                time  flaps
+    original  0.05 s      2
+    chosen    0.05 s      2
+    kind a: 1 drum of 2 cards
+      original  '\u{5dc}'
+      chosen    '\u{5dc}'
+    kind b: 1 drum of 2 cards
+      original  '\u{5d0}'
+      chosen    '\u{5d0}'
+
+    """
+  with_tool(() => {
+    expect run_command("plan - --layout=ab", input: "\u{5dc}\u{5d0}\n")
+      == CommandResult { stdout: expected }
   })
 }
