@@ -92,6 +92,30 @@ order, which takes 8.40 s, has 113.
 
 A careful order is still never slower than the original. Where the least risk would take longer than
 that, you get as little as the planner can find in the original's time, which may be the original.
+The *least risk* is the lowest that any orders of the same cards have. If the chosen ones have more,
+`plan` ends by saying so:
+
+    $ printf 'OPEN\nWELCOME\n GOOD NIGHT\nCLOSED\n' > tmp/shop.txt
+    $ tmp/flapboard plan tmp/shop.txt --careful
+    4 messages on 1 x 11 drums of 37 cards, with power for 8 motors
+                time  flaps  risk  cards after the blank
+    original  4.90 s    428   283  ABCDEFGHIJKLMNOPQRSTUVWXYZ0123456789
+    chosen    4.90 s    436   197  CDESGLITHKMNOPWRFJUVQXYZ0123456789BA
+    slower orders can lower the risk to 140
+
+If you'll accept their time, give the cards by `--drum`, from the one that your sample shows most
+often to the one that it shows least, and then any spare ones. That order has the least risk.
+`--careful` keeps it that low, and looks for a faster order among cards that are shown equally often.
+
+    $ grep -v '^--- *$' tmp/shop.txt | grep -o '[^ ]' | sort | uniq -c | sort -srn | awk '{ printf "%s", $2 }'
+    OECDGLNHIMPSTW
+    $ tmp/flapboard plan tmp/shop.txt --careful --drum=OECDGLNHIMPSTWABFJKQRUVXYZ0123456789
+    4 messages on 1 x 11 drums of 37 cards, with power for 8 motors
+                time  flaps  risk  cards after the blank
+    original  5.70 s    472   140  OECDGLNHIMPSTWABFJKQRUVXYZ0123456789
+    chosen    5.25 s    436   140  OENGDLCSIMPHTWABFJKQRUVXYZ0123456789
+
+With a layout, give each kind's cards by `--kind` in the same way, counting only what its own drums show.
 
 ## Options and limits
 
@@ -118,10 +142,24 @@ its results couldn't be written. If their reader goes away, as with `| head`, it
 
 A drum of any kind takes four bytes, and four more while it's in the queue for power, however long it
 turns. Each message of the sample takes a byte for every drum of the sign. The planner needs four
-bytes for each drum, tries 32 orders at a time in vector lanes, and plans 100,000 departure boards of
-320 drums in 4 seconds on four cores. It goes round the kinds until none gains, so on random text two
-kinds take up to twice as long, and 26 about twenty times. `--careful` may search three times, and
-took up to six times as long on the samples that were tried.
+bytes for each drum, and tries 32 orders at a time in vector lanes.
+
+These times for `plan` were measured on four cores of an AMD EPYC with AVX-512, with the default 8
+motors. Without AVX-512, the ones that were tried took up to 1.6 times as long.
+
+| Sample | Drums | Time | With `--careful` |
+|-|-|-:|-:|
+| 100,000 departure boards of 10 x 32, with random times and 16 places | The default | 3 s | 8 s |
+| 10,000 lines of 26 random letters and digits | The default, with 63 cards | 0.12 s | 0.24 s |
+| The same | 2 kinds, in turn | 0.15 s | 0.14 s |
+| The same | 26 kinds, one for each column | 4.3 s | 3.6 s |
+| 10,000 lines of 12 random characters out of 255 | One kind of 256 cards | 2.4 s | 0.9 s |
+| 100,000 such lines | The same | 20 s | 7 s |
+| 255 lines, each with a different character, shuffled | One drum of 256 cards | 0.2 s | 0.2 s |
+
+The time grows with the sample, with the square of a kind's cards, and with the number of kinds, since
+the planner goes round them until none gains. A large drum that goes through its cards in nearly the
+same order each time can take a few seconds, even for a short sample. `--careful` may search three times.
 
 ## What's proved
 
@@ -145,6 +183,9 @@ All of this holds with any mix of kinds. Without a layout, the drums are all of 
 - With `--careful`, the chosen orders never have more risk than the originals. The risk that `plan`
   works out is the sum described above. That less risk means fewer wrong cards isn't proved, and no test
   checks it. It was only measured, as on the cafe sample above.
+- `plan --careful` makes its line about slower orders exactly when some orders of the same cards have less
+  risk than the chosen ones. Some orders have the risk that it names, and none have less. That the line
+  is printed last, and by no other command, is only tested.
 - The sign that `run`, `play` or `sound` turns has the orders that `plan` chooses for the same
   options, or the originals with `--keep-order`. It has the motor limit and the slip rate that you
   gave.
@@ -185,6 +226,8 @@ to be printed.
 - That messages complete when flaps are missed, and that they're missed at the rate you asked for.
 - That the planner finishes, finds gains, and leaves no swap that would help. Its search isn't proved.
   Each order that it finds is scored again by proved code, and is kept only if it's better.
+- That the planner takes only seconds on samples with many kinds, or with large drums that step through
+  their cards. `test/speed.py` times those, and needs Python 3 and `stet test --thorough --scripts`.
 - That `--careful` lowers the risk, breaks ties by time and then flaps, keeps the originals if it finds
   no gain, and has no more risk than the fast orders.
 - The size of a drum, and that `run` needs no more memory for a longer change.
