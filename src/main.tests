@@ -96,6 +96,8 @@ test "play needs a terminal that the sign fits" with scenarios {
   with_tool(() => {
     expect run_command("play countdown")
       == refusal(2, "play needs a terminal of at least 6 columns and 4 lines")
+    expect run_command("play -", input: "A\n")
+      == refusal(2, "play needs a terminal of at least 5 columns and 4 lines")
     write_file("wide", "A".repeat(200))
     expect start_command("play wide", has_terminal: true).wait_for_exit(1m) == 2
   })
@@ -735,5 +737,120 @@ test "right-to-left text fills the drums from the left too" with scenarios {
   with_tool(() => {
     expect run_command("plan - --layout=ab", input: "\u{5dc}\u{5d0}\n")
       == CommandResult { stdout: expected }
+  })
+}
+
+test "an empty line is a blank message, which the drum has to turn to" with scenarios {
+  expected = """
+    3 messages on 1 x 1 drums of 3 cards, with power for 8 motors
+                time  flaps  cards after the blank
+    original  0.25 s      5  AB
+    chosen    0.20 s      4  BA
+
+    """
+  with_tool(() => {
+    write_file("signs/door.txt", "B\n\nB\n")
+    expect run_command("plan signs/door.txt --drum=AB") == CommandResult { stdout: expected }
+  })
+}
+
+test "the default drum gains cards as they appear, but none for a byte order mark or CR"
+    with scenarios {
+  expected = """
+    2 messages on 1 x 1 drums of 39 cards, with power for 8 motors
+    cards after the blank: 'ABCDEFGHIJKLMNOPQRSTUVWXYZ0123456789É:'
+
+    message 1 settled in 1.85 s
+    ┌───┐
+    │ É │
+    └───┘
+    clatter █████████████████████████████████████
+    37 flaps fell, 0 missed, 0 slips corrected, 1 motor at most
+
+    message 2 settled in 0.05 s
+    ┌───┐
+    │ : │
+    └───┘
+    clatter █
+    1 flap fell, 0 missed, 0 slips corrected, 1 motor at most
+
+    1.90 s in all, and 0 messages with a wrong card
+
+    """
+  arguments = "run - --keep-order --slip-rate 0"
+  with_tool(() => {
+    expect run_command(arguments, input: "\u{feff}É\r\n:\r\n") == CommandResult { stdout: expected }
+  })
+}
+
+test "the frames show a drum that can't wait taking another's power" with scenarios {
+  expected = """
+    1 message on 1 x 3 drums of 3 cards, with power for 2 motors
+    cards after the blank: AB
+
+    message 1 at 0.05 s
+    ┌─────┐
+    │ A A │ *.*
+    └─────┘
+
+    message 1 at 0.10 s
+    ┌─────┐
+    │ AAB │ .**
+    └─────┘
+
+    message 1 settled in 0.10 s
+    ┌─────┐
+    │ AAB │
+    └─────┘
+    clatter ██
+    4 flaps fell, 0 missed, 0 slips corrected, 2 motors at most
+
+    0.10 s in all, and 0 messages with a wrong card
+
+    """
+  arguments = "run - --drum=AB --keep-order --motors 2 --slip-rate 0 --frames 1"
+  with_tool(() => {
+    expect run_command(arguments, input: "AAB\n") == CommandResult { stdout: expected }
+  })
+}
+
+test "a wide card that no message uses still widens every drum" with scenarios {
+  expected = """
+    1 message on 1 x 2 drums of 3 cards, with power for 8 motors
+    cards after the blank: 'A東'
+
+    message 1 settled in 0.05 s
+    ┌──────┐
+    │ A A  │
+    └──────┘
+    clatter █
+    2 flaps fell, 0 missed, 0 slips corrected, 2 motors at most
+
+    0.05 s in all, and 0 messages with a wrong card
+
+    """
+  arguments = "run - --drum=A東 --slip-rate 0"
+  with_tool(() => {
+    expect run_command(arguments, input: "AA\n") == CommandResult { stdout: expected }
+  })
+}
+
+test "the default drum has room for 219 other characters" with scenarios {
+  with_tool(() => {
+    expect run_command("plan -", input: run_of(0x4e00, 220).join("\n") + "\n")
+      == refusal(1, "line 220: there's no room for '仛', as a drum holds 256 cards")
+  })
+}
+
+test "only the first bad character is refused" with scenarios {
+  with_tool(() => {
+    expect run_command("plan - --drum=AB", input: "A\tB\nC\n")
+      == refusal(1, "line 1: U+0009 can't be printed on a card")
+  })
+}
+
+test "with no layout, empty lines alone are no messages" with scenarios {
+  with_tool(() => {
+    expect run_command("plan -", input: "\n\n") == refusal(1, "there are no messages")
   })
 }

@@ -114,6 +114,12 @@ test "the first line that a layout can't show is refused" {
   expect sample_on("dd", "\u{a0}\n345", [('d', "1")]) fails :character(1, :unprintable('\u{a0}'))
 }
 
+test "a sign that's too large is refused before a bad line, unless it has a layout" {
+  text = "\t".repeat(65_537) + "\n".repeat(65_536) + "---"
+  expect Sample.parse(text) fails :too_large
+  expect sample_on("a".repeat(65_537), text) fails :character(1, :unprintable('\t'))
+}
+
 test "each kind holds 256 cards of its own" {
   lines = List.filled_by(255, at => {
     [0x4e00, 0x5e00].map(first => "{Char.of(u32(first + at)) else panic("it's valid")}").join("")
