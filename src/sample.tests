@@ -1,3 +1,4 @@
+import unicode
 import ./helpers { Letter, sample_on, small_drum }
 
 fn spelled(text: Str) -> List<Text> {

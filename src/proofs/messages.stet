@@ -1,4 +1,4 @@
-part of sample
+part of messages
 
 // One more item either starts a new part or joins the last.
 proof fn split_one_more(items: [Int], item: Int, splits: fn(Int) -> Bool) {
