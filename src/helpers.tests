@@ -47,5 +47,5 @@ pub fn sample_on(layout_text: Str, text: Str, given: [(Char, Str)] = []) -> Samp
     given.first_where(kind => kind.0 == letter).map(kind => Alphabet.parse(kind.1))
   })
 
-  Sample.parse_with_layout(text, ByKind(layout, cards))
+  Sample.parse_with_layout(text, layout, cards)
 }

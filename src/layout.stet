@@ -36,52 +36,56 @@ pub fn Layout.parse(text: Str) -> Layout {
   Layout { letters, rows, columns }
 }
 
-// Every drum is of one kind, on a sign of any size.
-pub fn Layout.uniform() -> Layout { Layout { letters: ['a'], rows: [[0]], columns: 1 } }
-
-pub fn Layout.kind_count(self) -> Int { @letters.size }
-
-// Drums are numbered in reading order.
-pub fn Layout.kind_of(self, drum: Size) -> Kind {
-  claim result == @named_kind(drum)
-
-  // A sign of one kind is spared the division.
-  if @kind_count() == 1 { return 0 }
-  @rows[min(drum / @columns, @rows.size - 1)][drum % @columns]
+// A sign with no layout has one kind, which has no name.
+pub fn kind_count(layout: Layout?) -> Int {
+  if layout is some(written) { written.letters.size } else { 1 }
 }
 
 // The kind that's written in the drum's row and column, or in the last row for a drum below it.
-pub spec fn Layout.named_kind(self, drum: Int) -> Kind {
+pub spec fn named_kind(layout: Layout?, drum: Int) -> Kind {
   opaque
 
-  claim result < @letters.size
+  claim result < kind_count(layout)
 
+  written = layout else return 0
   if drum < 0 { return 0 }
-  row = @rows.get(drum / @columns) else @rows[@rows.size - 1]
-  row[drum % @columns]
+  row = written.rows.get(drum / written.columns) else written.rows[written.rows.size - 1]
+  row[drum % written.columns]
 }
 
 // Something that the drums of each kind share, so that it takes no room in each drum.
-pub type ByKind<T> { pub readonly layout: Layout, pub readonly items: List<T> }
-  claim @items.size == @layout.kind_count()
+pub type ByKind<T> { pub readonly layout: Layout?, pub readonly items: List<T> }
+  claim @items.size == kind_count(@layout)
 
-pub fn ByKind.new<T>(take layout: Layout, take items: List<T>) -> ByKind<T> {
-  require items.size == layout.kind_count()
+pub fn ByKind.new<T>(take layout: Layout?, take items: List<T>) -> ByKind<T> {
+  require items.size == kind_count(layout)
 
   ByKind { layout, items }
 }
 
-pub fn ByKind.uniform<T>(take item: T) -> ByKind<T> { ByKind(Layout.uniform(), [item]) }
+pub fn ByKind.uniform<T>(take item: T) -> ByKind<T> { ByKind(none, [item]) }
+
+// Drums are numbered in reading order.
+pub fn ByKind.kind_of<T>(self, drum: Size) -> Kind {
+  claim result == named_kind(@layout, drum)
+
+  // A layout of one kind is spared the division.
+  if @items.size > 1 and @layout is some(layout) {
+    layout.rows[min(drum / layout.columns, layout.rows.size - 1)][drum % layout.columns]
+  } else {
+    0
+  }
+}
 
 pub fn ByKind.at<T: Copy>(self, drum: Size) -> read T {
   claim identical(result, @item_for(drum))
 
   // This is asked for every flap, so a sign of one kind skips the layout.
   if @items.size == 1 { return @items[0] }
-  @items[@layout.kind_of(drum)]
+  @items[@kind_of(drum)]
 }
 
-pub spec fn ByKind.item_for<T: Copy>(self, drum: Int) -> T { @items[@layout.named_kind(drum)] }
+pub spec fn ByKind.item_for<T: Copy>(self, drum: Int) -> T { @items[named_kind(@layout, drum)] }
 
 pub fn ByKind.map<T, U>(self, f: fn(T) -> U) -> ByKind<U> { ByKind(@layout, @items.map(f)) }
 

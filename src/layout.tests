@@ -1,11 +1,12 @@
 fn letters_of_drums(text: Str, drum_count: Int) -> Text {
   layout = Layout.parse(text)
-  List.filled_by(drum_count, drum => "{layout.letters[layout.kind_of(drum)]}").join("")
+  letters = ByKind(layout, layout.letters)
+  List.filled_by(drum_count, drum => "{letters.at(drum)}").join("")
 }
 
 test "kinds are in alphabetical order" {
   expect Layout.parse("zdd/cza").letters == ['a', 'c', 'd', 'z']
-  expect Layout.parse("qwertyuiopasdfghjklzxcvbnm").kind_count() == 26
+  expect kind_count(Layout.parse("qwertyuiopasdfghjklzxcvbnm")) == 26
 }
 
 test "the last row repeats down the sign" {

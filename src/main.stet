@@ -92,8 +92,8 @@ fn read_sample(file: cli.FileOrDash, options: Options) -> Sample {
 
   bytes = io.reader_or_stdin(file.path()).read_all() catch e { fail Failure.read_failed("{e}") }
   text = bytes.utf8() else fail Failure.bad_messages("the messages aren't UTF-8")
-  (if kinds is some(given) {
-    Sample.parse_with_layout(text, given)
+  (if kinds is some(given) and given.layout is some(layout) {
+    Sample.parse_with_layout(text, layout, given.items)
   } else {
     Sample.parse(text, drum)
   }) catch e {
@@ -113,7 +113,7 @@ fn parse_kinds(options: Options) -> ByKind<Alphabet?>? {
   }
 
   layout = Layout.parse(rows) catch e { fail Failure.bad_usage("--layout: {e.message}") }
-  var given = List<Alphabet?>.filled(layout.kind_count(), none)
+  var given = List<Alphabet?>.filled(layout.letters.size, none)
   for option in options.kinds {
     (letter, cards) = split_kind(option)
       else fail Failure.bad_usage("--kind: expected a letter from a to z, then = and its cards")

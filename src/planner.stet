@@ -158,7 +158,7 @@ fn order_of_appearance(sample: Sample, kind: Kind) -> Order {
 
   var order = Order.original(sample.alphabets.items[kind].size()), placed = 1
   for drum in 0..sample.drum_count {
-    if sample.alphabets.layout.kind_of(drum) != kind { continue }
+    if sample.alphabets.kind_of(drum) != kind { continue }
     for message in sample.messages() {
       if order.places[message[drum]] >= placed {
         order.swap(message[drum], order.cards[placed])

@@ -3,6 +3,7 @@ import shlex
 import unicode
 import ./clatter { Clatter }
 import ./frame
+import ./layout { Layout }
 import ./order { Card, Orders }
 import ./risk { is_least_risk, least_risk, sample_risk, total_risk }
 import ./sample { Sample }
@@ -11,7 +12,7 @@ import ./timing { MotorLimit, sample_effort, tick_time, total_ticks }
 
 pub fn heading(sample: Sample, motors: MotorLimit) -> Text {
   messages = sample.messages().size.with_noun("message", "messages")
-  makeup = if sample.has_layout {
+  makeup = if sample.alphabets.layout is not none {
     sample.alphabets.items.size.with_noun("kind", "kinds")
   } else {
     sample.alphabets.items[0].size().with_noun("card", "cards")
@@ -39,17 +40,17 @@ pub fn comparison(sample: Sample, chosen: Orders, motors: MotorLimit, shows_risk
     alignments.push(:right)
   }
 
-  if not sample.has_layout { rows[0].push("cards after the blank") }
+  if chosen.layout is none { rows[0].push("cards after the blank") }
   for (name, orders) in [("original", sample.original_orders()), ("chosen", chosen)] {
     effort = sample_effort(orders, sample, motors)
     var row: List<Text> = [name, seconds(effort.ticks), effort.flaps.with_commas()]
     if shows_risk { row.push(sample_risk(orders, sample).with_commas()) }
-    if not sample.has_layout { row.push(cards(sample, orders, 0)) }
+    if chosen.layout is none { row.push(cards(sample, orders, 0)) }
     rows.push(row)
   }
 
   var text = unicode.format_table(rows, alignments)
-  if sample.has_layout { text.add(kind_comparison(sample, chosen)) }
+  if chosen.layout is some(layout) { text.add(kind_comparison(sample, chosen, layout)) }
   if shows_risk {
     least = least_risk(sample)
     if least < sample_risk(chosen, sample) { text.add(held_back_note(least)) }
@@ -62,10 +63,9 @@ fn held_back_note(least: Int) -> Text {
   "slower orders can lower the risk to {least.with_commas()}\n"
 }
 
-fn kind_comparison(sample: Sample, chosen: Orders) -> Text {
-  layout = sample.alphabets.layout
-  var drum_counts = List.filled(layout.kind_count(), 0)
-  for drum in 0..sample.drum_count { drum_counts[layout.kind_of(drum)] += 1 }
+fn kind_comparison(sample: Sample, chosen: Orders, layout: Layout) -> Text {
+  var drum_counts = List.filled(layout.letters.size, 0)
+  for drum in 0..sample.drum_count { drum_counts[chosen.kind_of(drum)] += 1 }
 
   var text = ""
   for kind, letter in layout.letters {
@@ -128,8 +128,8 @@ pub fn simulation<E>(edit sign: Sign, sample: Sample, ticks_per_frame: Int?, wri
 
 fn cards_in_use(sample: Sample, orders: Orders) -> Text {
   var text = ""
-  for kind, letter in orders.layout.letters {
-    if sample.has_layout { text.add("kind {letter}, ") }
+  for kind in 0..orders.items.size {
+    if orders.layout is some(layout) { text.add("kind {layout.letters[kind]}, ") }
     text.add("cards after the blank: {cards(sample, orders, kind)}\n")
   }
 

@@ -2,7 +2,7 @@
 // blank, so a card is wrong more often the farther it is from there.
 part proofs/risk
 
-import ./layout { ByKind, Kind, Layout }
+import ./layout { ByKind, Kind, Layout, named_kind }
 import ./moves { Move, after_move }
 import ./order { Card, CardCount, Order, Orders, blank, max_cards }
 import ./sample { Sample }
@@ -94,7 +94,7 @@ pub fn Tally.new(sample: Sample, kind: Kind) -> Tally {
           == before[each] + range_list(0, drum).sum(at => is_shown(layout, kind, each, message, at))
       }
 
-      if sample.alphabets.layout.kind_of(drum) == kind { showings[card] += 1 }
+      if sample.alphabets.kind_of(drum) == kind { showings[card] += 1 }
     }
   }
 

@@ -1,7 +1,7 @@
 // Reads the sign maker's messages, and lays them out on the sign that a layout describes, or else
 // on the smallest that fits them all.
 import ./alphabet { Alphabet, BadCharacter, fits_a_card }
-import ./layout { ByKind, Kind, Layout }
+import ./layout { ByKind, Kind, Layout, named_kind }
 import ./messages { Row, extent, fits, split_messages }
 import ./order { Card, Order, Orders, blank, max_cards }
 
@@ -9,7 +9,6 @@ pub type DrumCount = Int where 1 <= it <= 1 << 32  // A drum's number has to fit
 
 pub type Sample {
   pub readonly alphabets: ByKind<Alphabet>,
-  pub readonly has_layout: Bool = false,  // Without one, the only kind has no name for the user.
   pub readonly drum_count: DrumCount,
   pub readonly columns: DrumCount,
   // The card on each drum, row by row: first for the blank sign, and then for each message.
@@ -48,7 +47,7 @@ pub fn BadSample.message(self) -> Text {
 // With no `drum`, this uses the standard one, and adds any other characters as they appear.
 pub fn Sample.parse(text: Str, drum: Alphabet? = none) -> Sample {
   claim if succeeds and split_messages(text) returns messages { result.spells_all(messages) }
-  claim if succeeds { result.alphabets.layout == Layout.uniform() }
+  claim if succeeds { result.alphabets.layout is none }
 
   // A drum that's given gains nothing and loses nothing.
   claim if succeeds and drum is some(given) {
@@ -63,37 +62,34 @@ pub fn Sample.parse(text: Str, drum: Alphabet? = none) -> Sample {
 }
 
 // A kind whose cards aren't given gets those that the messages show on its drums.
-pub fn Sample.parse_with_layout(text: Str, given: ByKind<Alphabet?>) -> Sample {
+pub fn Sample.parse_with_layout(text: Str, layout: Layout, given: [Alphabet?]) -> Sample {
   claim if succeeds and split_messages(text) returns messages { result.spells_all(messages) }
   claim if succeeds {
-    result.alphabets.layout == given.layout
-      and result.columns == given.layout.columns
-      and result.rows() >= given.layout.rows.size
+    result.alphabets.layout == layout
+      and result.columns == layout.columns
+      and result.rows() >= layout.rows.size
   }
 
   // A kind that's given gains nothing and loses nothing.
-  claim if succeeds { keeps_given(given.items, result.alphabets.items) }
+  claim if succeeds { keeps_given(given, result.alphabets.items) }
 
   messages = split_messages(text)
   if messages.is_empty() { fail BadSample.empty }
-  alphabets = gather_cards(messages, given)
-  rows = max(extent(messages).0, given.layout.rows.size)
-  sample = Sample.new(messages, rows, given.layout.columns, alphabets, may_add: false)
-  Sample { ..sample, has_layout: true }
+  alphabets = gather_cards(messages, layout, given)
+  rows = max(extent(messages).0, layout.rows.size)
+  Sample.new(messages, rows, layout.columns, alphabets, may_add: false)
 }
 
 // Returns each kind's original cards, or refuses the first line that the layout can't show.
-fn gather_cards(messages: [List<Row>], given: ByKind<Alphabet?>) -> ByKind<Alphabet> {
-  claim if succeeds {
-    result.layout == given.layout and keeps_given(given.items, result.items)
-  }
+fn gather_cards(messages: [List<Row>], layout: Layout, given: [Alphabet?]) -> ByKind<Alphabet> {
+  claim if succeeds { result.layout == layout and keeps_given(given, result.items) }
 
   claim if succeeds {
-    every message in messages { fits(message, message.size, given.layout.columns) }
+    every message in messages { fits(message, message.size, layout.columns) }
   }
 
-  layout = given.layout
-  var alphabets = given.items.map(cards => cards else Alphabet.only_blank())
+  kinds = ByKind(layout, copy given)
+  var alphabets = given.map(cards => cards else Alphabet.only_blank())
   for message in messages {
     for y, row in message {
       if row.characters.size > layout.columns {
@@ -101,8 +97,8 @@ fn gather_cards(messages: [List<Row>], given: ByKind<Alphabet?>) -> ByKind<Alpha
       }
 
       for x, character in row.characters {
-        kind = layout.kind_of(y * layout.columns + x)
-        _ = card_for(edit alphabets[kind], character, may_add: given.items[kind] is none) catch e {
+        kind = kinds.kind_of(y * layout.columns + x)
+        _ = card_for(edit alphabets[kind], character, may_add: given[kind] is none) catch e {
           fail match e {
             :no_room(_) =>
               BadSample.kind_is_full(row.line_number, x + 1, character, layout.letters[kind])
@@ -115,7 +111,7 @@ fn gather_cards(messages: [List<Row>], given: ByKind<Alphabet?>) -> ByKind<Alpha
     }
   }
 
-  for kind, cards in given.items {
+  for kind, cards in given {
     if cards is none { alphabets[kind].sort() }
   }
 
@@ -152,7 +148,7 @@ fn Sample.new(
   for index, message in messages {
     invariant screens.size == index + 1
 
-    screens.push(lay_out(message, rows, columns, layout, edit alphabets, may_add))
+    screens.push(lay_out(message, rows, columns, originals, edit alphabets, may_add))
   }
 
   Sample { alphabets: ByKind(layout, alphabets), drum_count, columns, screens }
@@ -170,14 +166,14 @@ spec fn Sample.spells_all(self, messages: [List<Row>]) -> Bool {
 spec fn spells(
   screen: [Card],
   columns: Int,
-  layout: Layout,
+  layout: Layout?,
   alphabets: [Alphabet],
   message: [Row],
 ) -> Bool {
   columns > 0 and fits(message, screen.size / columns, columns) and every drum, card in screen {
     has_card(
       alphabets,
-      layout.named_kind(drum),
+      named_kind(layout, drum),
       card,
       character_at(message, drum / columns, drum % columns),
     )
@@ -198,13 +194,13 @@ fn lay_out(
   message: [Row],
   rows: Int,
   columns: DrumCount,
-  layout: Layout,
+  originals: ByKind<Alphabet>,
   edit alphabets: List<Alphabet>,
   may_add: Bool,
 ) -> List<Card> {
-  proved require fits(message, rows, columns) and alphabets.size == layout.kind_count()
+  proved require fits(message, rows, columns) and alphabets.size == originals.items.size
   claim if succeeds {
-    result.size == rows * columns and spells(result, columns, layout, alphabets, message)
+    result.size == rows * columns and spells(result, columns, originals.layout, alphabets, message)
   }
 
   claim alphabets.size == old alphabets.size and every kind, earlier in old alphabets {
@@ -217,7 +213,7 @@ fn lay_out(
   for y, row in message {
     for x, character in row.characters {
       drum = y * columns + x
-      screen[drum] = card_for(edit alphabets[layout.kind_of(drum)], character, may_add) catch e {
+      screen[drum] = card_for(edit alphabets[originals.kind_of(drum)], character, may_add) catch e {
         fail BadSample.character(row.line_number, e)
       }
     }

@@ -29,7 +29,7 @@ pub type Scorer {
 
 pub fn Scorer.new(orders: Orders, kind: Kind, sample: Sample, limit: MotorLimit) -> Scorer {
   var drums_by_kind = List.filled(orders.items.size, List<u32>())
-  for drum in 0..sample.drum_count { drums_by_kind[orders.layout.kind_of(drum)].push(u32(drum)) }
+  for drum in 0..sample.drum_count { drums_by_kind[orders.kind_of(drum)].push(u32(drum)) }
   drums = replace(edit drums_by_kind[kind], [])
 
   motors = min(limit, sample.drum_count)  // No more than that can ever run.

@@ -112,7 +112,7 @@ test "with several kinds, each lane gives the plain answer for the whole sign" (
     text.add("\n")
   }
 
-  sample = Sample.parse_with_layout(text, alphabets.map(alphabet => some(alphabet)))
+  sample = Sample.parse_with_layout(text, layout, alphabets.items.map(alphabet => some(alphabet)))
   var orders = sample.original_orders()
   for kind in [u8(0), 1, 2] {
     var order = orders.items[kind], candidates = List<Order>()

@@ -2,19 +2,19 @@
 part of risk
 
 // How many of a message's drums of this kind show the card.
-spec fn times_shown(layout: Layout, kind: Int, card: Int, message: [Card]) -> Int {
+spec fn times_shown(layout: Layout?, kind: Int, card: Int, message: [Card]) -> Int {
   range_list(0, message.size).sum(drum => is_shown(layout, kind, card, message, drum))
 }
 
-spec fn is_shown(layout: Layout, kind: Int, card: Int, message: [Card], drum: Int) -> Int {
-  if message.get(drum) is some(shown) and shown == card and layout.named_kind(drum) == kind {
+spec fn is_shown(layout: Layout?, kind: Int, card: Int, message: [Card], drum: Int) -> Int {
+  if message.get(drum) is some(shown) and shown == card and named_kind(layout, drum) == kind {
     1
   } else {
     0
   }
 }
 
-spec fn showings_of(layout: Layout, kind: Int, card: Int, messages: [List<Card>]) -> Int {
+spec fn showings_of(layout: Layout?, kind: Int, card: Int, messages: [List<Card>]) -> Int {
   messages.sum(message => times_shown(layout, kind, card, message))
 }
 
@@ -123,7 +123,7 @@ proof fn commonest_first_is_least(best: Order, other: Order, weight: fn(Int) -> 
 
 // One drum's part in the risk of a kind.
 spec fn drum_share(orders: Orders, kind: Int, message: [Card], drum: Int) -> Int {
-  if message.get(drum) is some(card) and orders.layout.named_kind(drum) == kind {
+  if message.get(drum) is some(card) and named_kind(orders.layout, drum) == kind {
     place_of(orders.item_for(drum), card)
   } else {
     0
@@ -152,12 +152,12 @@ proof fn message_by_kinds(orders: Orders, message: [Card]) {
   claim places(orders, message).sum() == kinds.sum(kind => message_share(orders, kind, message))
 
   prove every drum in drums {
-    drum_share(orders, orders.layout.named_kind(drum), message, drum)
+    drum_share(orders, named_kind(orders.layout, drum), message, drum)
       == kinds.sum(kind => drum_share(orders, kind, message, drum))
   } by {
     sum_of_one(
       kinds.size,
-      orders.layout.named_kind(drum),
+      named_kind(orders.layout, drum),
       kind => drum_share(orders, kind, message, drum),
     )
   }
@@ -166,7 +166,7 @@ proof fn message_by_kinds(orders: Orders, message: [Card]) {
     drums,
     kinds,
     (drum, kind) => drum_share(orders, kind, message, drum),
-    drum => drum_share(orders, orders.layout.named_kind(drum), message, drum),
+    drum => drum_share(orders, named_kind(orders.layout, drum), message, drum),
     kind => message_share(orders, kind, message),
   )
 }
