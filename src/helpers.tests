@@ -24,9 +24,13 @@ pub fn shuffled_order(cards: CardCount, seed: Int) -> Order {
 
 pub fn spell(word: Word) -> Text { word.map(letter => "{Char(small_drum[letter])}").join("") }
 
+pub fn sample_with_drum(text: Str, drum: Str) -> Sample {
+  Sample.parse(text, ByKind.uniform(some(Alphabet.parse(drum))))
+}
+
 // This starts with a blank message, so that the sample is never empty.
 pub fn small_sample(words: [Word]) -> Sample {
-  Sample.parse("     \n" + words.map(spell).join("\n"), Alphabet.parse(small_drum[1..]))
+  sample_with_drum("     \n" + words.map(spell).join("\n"), small_drum[1..])
 }
 
 // Makes a message of each page's top left corner.
@@ -37,7 +41,7 @@ pub fn page_sample(pages: [Page], rows: Side, columns: Side) -> Sample {
     text.add("---\n")
   }
 
-  Sample.parse(text, Alphabet.parse(small_drum[1..]))
+  sample_with_drum(text, small_drum[1..])
 }
 
 // `given` has the letter and the cards of each kind that's given.
@@ -47,5 +51,5 @@ pub fn sample_on(layout_text: Str, text: Str, given: [(Char, Str)] = []) -> Samp
     given.first_where(kind => kind.0 == letter).map(kind => Alphabet.parse(kind.1))
   })
 
-  Sample.parse_with_layout(text, layout, cards)
+  Sample.parse(text, ByKind(layout, cards))
 }

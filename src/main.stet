@@ -10,7 +10,7 @@ import ./mechanism { Faults, Mechanism, SlipRate }
 import ./planner
 import ./report
 import ./risk { total_risk }
-import ./sample { Sample }
+import ./sample { GivenCards, Sample }
 import ./sign { Sign }
 import ./sound { Recording }
 import ./timing { MotorLimit, pause_ticks, tick_time, total_ticks }
@@ -85,29 +85,26 @@ type Failure = bad_messages(Text) | bad_usage(Text) | read_failed(Text) | write_
 
 // The options are checked before the file is read.
 fn read_sample(file: cli.FileOrDash, options: Options) -> Sample {
-  kinds = parse_kinds(options)
+  given = given_cards(options)
+  bytes = io.reader_or_stdin(file.path()).read_all() catch e { fail Failure.read_failed("{e}") }
+  text = bytes.utf8() else fail Failure.bad_messages("the messages aren't UTF-8")
+  Sample.parse(text, given) catch e { fail Failure.bad_messages(e.message()) }
+}
+
+fn given_cards(options: Options) -> GivenCards {
+  if options.layout is some(rows) { parse_kinds(rows, options) } else { parse_drum(options) }
+}
+
+fn parse_drum(options: Options) -> GivenCards {
+  if not options.kinds.is_empty() { fail Failure.bad_usage("--kind needs a --layout") }
   drum = options.drum.map(text => Alphabet.parse(text)) catch e {
     fail Failure.bad_usage("--drum: {e.message()}")
   }
 
-  bytes = io.reader_or_stdin(file.path()).read_all() catch e { fail Failure.read_failed("{e}") }
-  text = bytes.utf8() else fail Failure.bad_messages("the messages aren't UTF-8")
-  (if kinds is some(given) and given.layout is some(layout) {
-    Sample.parse_with_layout(text, layout, given.items)
-  } else {
-    Sample.parse(text, drum)
-  }) catch e {
-    fail Failure.bad_messages(e.message())
-  }
+  ByKind.uniform(drum)
 }
 
-// Returns the layout, if there is one, with the cards of each kind that's given.
-fn parse_kinds(options: Options) -> ByKind<Alphabet?>? {
-  rows = options.layout else {
-    if not options.kinds.is_empty() { fail Failure.bad_usage("--kind needs a --layout") }
-    return none
-  }
-
+fn parse_kinds(rows: Str, options: Options) -> GivenCards {
   if options.drum is not none {
     fail Failure.bad_usage("--drum can't be used with --layout, so give a kind's cards by --kind")
   }

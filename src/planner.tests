@@ -1,6 +1,7 @@
 import random
-import ./alphabet { Alphabet }
-import ./helpers { FewMotors, Word, drums_of, sample_on, small_drum, small_sample, spell }
+import ./helpers {
+  FewMotors, Word, drums_of, sample_on, sample_with_drum, small_drum, small_sample, spell,
+}
 
 fn model_ticks(drum: Str, words: [Word], motors: Int) -> Int {
   model_effort(List.filled(5, copy drum), words, motors).0
@@ -35,7 +36,7 @@ fn model_flaps(drum: Str, from: u8, to: u8) -> Int {
 }
 
 test "a countdown reverses the drum" {
-  sample = Sample.parse("5\n4\n3\n2\n1", Alphabet.parse("12345"))
+  sample = sample_with_drum("5\n4\n3\n2\n1", "12345")
   expect sample.alphabets.items[0].spell(plan(sample, 1).items[0].from_home()) == " 54321"
 }
 
@@ -45,14 +46,14 @@ test "an order that can't be beaten is left alone" {
 
 test "of two orders that take the same time, the one that drops fewer flaps is chosen" {
   // A change to three different cards takes three ticks in any order.
-  sample = Sample.parse("ABCCC", Alphabet.parse("ABC"))
+  sample = sample_with_drum("ABCCC", "ABC")
   expect sample_effort(drums_of(4), sample, 5) == Effort { ticks: 3, flaps: 12 }
   expect sample_effort(plan(sample, 5), sample, 5) == Effort { ticks: 3, flaps: 8 }
 }
 
 test "drums of one or two cards have only one order" {
-  expect plan(Sample.parse(" ", Alphabet.parse("")), 1).items[0].from_home() == [0]
-  expect plan(Sample.parse("X", Alphabet.parse("X")), 1).items[0].from_home() == [0, 1]
+  expect plan(sample_with_drum(" ", ""), 1).items[0].from_home() == [0]
+  expect plan(sample_with_drum("X", "X"), 1).items[0].from_home() == [0, 1]
 }
 
 test "the order of appearance takes a kind's drums in turn, and leaves spare cards last" {
@@ -142,7 +143,7 @@ fn spelled_drums(sample: Sample, orders: Orders) -> List<Text> {
 }
 
 fn careful_cards(text: Str, drum: Str) -> Text {
-  sample = Sample.parse(text, Alphabet.parse(drum))
+  sample = sample_with_drum(text, drum)
   sample.alphabets.items[0].spell(plan(sample, 8, is_careful: true).items[0].from_home()[1..])
 }
 
@@ -173,12 +174,12 @@ test "a careful plan is never slower than the originals, even for less risk" {
 }
 
 test "a careful plan passes through slower orders on its way to the least risk" {
-  sample = Sample.parse("AB\nAD\nED", Alphabet.parse("ABCDE"))
+  sample = sample_with_drum("AB\nAD\nED", "ABCDE")
   expect sample_risk(plan(sample, 8, is_careful: true), sample) == 2 * 1 + 2 * 2 + 3 + 4
 }
 
 test "a careful plan that's held back by time has no more risk than the fastest" {
-  sample = Sample.parse(each("AD\nCA\nCD\nDD", "BB\nAD\nDA\nDB"), Alphabet.parse("ABCDE"))
+  sample = sample_with_drum(each("AD\nCA\nCD\nDD", "BB\nAD\nDA\nDB"), "ABCDE")
   expect sample_risk(plan(sample, 8, is_careful: true), sample)
     <= sample_risk(plan(sample, 8), sample)
 }

@@ -1,7 +1,7 @@
 // Reads the sign maker's messages, and lays them out on the sign that a layout describes, or else
 // on the smallest that fits them all.
 import ./alphabet { Alphabet, BadCharacter, fits_a_card }
-import ./layout { ByKind, Kind, Layout, named_kind }
+import ./layout { ByKind, Layout }
 import ./messages { Row, extent, fits, split_messages }
 import ./order { Card, Order, Orders, blank, max_cards }
 
@@ -44,78 +44,90 @@ pub fn BadSample.message(self) -> Text {
   }
 }
 
-// With no `drum`, this uses the standard one, and adds any other characters as they appear.
-pub fn Sample.parse(text: Str, drum: Alphabet? = none) -> Sample {
+// The layout, if there is one, and the cards that the sign maker gave for any kind.
+pub type GivenCards = ByKind<Alphabet?>
+
+pub fn Sample.parse(text: Str, given: GivenCards = ByKind.uniform(none)) -> Sample {
   claim if succeeds and split_messages(text) returns messages { result.spells_all(messages) }
-  claim if succeeds { result.alphabets.layout is none }
-
-  // A drum that's given gains nothing and loses nothing.
-  claim if succeeds and drum is some(given) {
-    result.alphabets.items[0].characters == given.characters
-  }
-
-  messages = split_messages(text)
-  (rows, columns) = extent(messages)
-  if columns == 0 { fail BadSample.empty }
-  alphabets = ByKind.uniform(drum else Alphabet.standard())
-  Sample.new(messages, rows, columns, alphabets, may_add: drum is none)
-}
-
-// A kind whose cards aren't given gets those that the messages show on its drums.
-pub fn Sample.parse_with_layout(text: Str, layout: Layout, given: [Alphabet?]) -> Sample {
-  claim if succeeds and split_messages(text) returns messages { result.spells_all(messages) }
-  claim if succeeds {
-    result.alphabets.layout == layout
-      and result.columns == layout.columns
-      and result.rows() >= layout.rows.size
+  claim if succeeds { result.alphabets.layout == given.layout }
+  claim if succeeds and given.layout is some(layout) {
+    result.columns == layout.columns and result.rows() >= layout.rows.size
   }
 
   // A kind that's given gains nothing and loses nothing.
-  claim if succeeds { keeps_given(given, result.alphabets.items) }
+  claim if succeeds { keeps_given(given.items, result.alphabets.items) }
 
   messages = split_messages(text)
-  if messages.is_empty() { fail BadSample.empty }
-  alphabets = gather_cards(messages, layout, given)
-  rows = max(extent(messages).0, layout.rows.size)
-  Sample.new(messages, rows, layout.columns, alphabets, may_add: false)
+  (rows, columns) = sign_size(messages, given.layout)
+  Sample.new(messages, rows, columns, gather_cards(messages, columns, given))
 }
 
-// Returns each kind's original cards, or refuses the first line that the layout can't show.
-fn gather_cards(messages: [List<Row>], layout: Layout, given: [Alphabet?]) -> ByKind<Alphabet> {
-  claim if succeeds { result.layout == layout and keeps_given(given, result.items) }
+// Returns the sign's rows and columns.
+fn sign_size(messages: [List<Row>], layout: Layout?) -> (Int, Int) {
+  if messages.is_empty() { fail BadSample.empty }
+  (rows, columns) = extent(messages)
+  if layout is some(written) { return (max(rows, written.rows.size), written.columns) }
 
+  // A size that comes from the messages alone is refused ahead of any of their characters.
+  if columns == 0 { fail BadSample.empty }
+  _ = count_drums(rows, columns)
+  (rows, columns)
+}
+
+fn count_drums(rows: Int, columns: Int) -> DrumCount {
+  DrumCount.of(i128(rows) * columns) else fail BadSample.too_large
+}
+
+// Returns each kind's original cards, or refuses the first line that the sign can't show. A kind
+// that isn't given gains the characters that its drums show. With no layout, those follow the
+// standard cards as they appear. With one, they're all that the kind has, in rising order.
+fn gather_cards(messages: [List<Row>], columns: Int, given: GivenCards) -> ByKind<Alphabet> {
   claim if succeeds {
-    every message in messages { fits(message, message.size, layout.columns) }
+    result.layout == given.layout and keeps_given(given.items, result.items)
   }
 
-  kinds = ByKind(layout, copy given)
-  var alphabets = given.map(cards => cards else Alphabet.only_blank())
+  claim if succeeds {
+    every message in messages { fits(message, message.size, columns) }
+  }
+
+  start = if given.layout is none { Alphabet.standard() } else { Alphabet.only_blank() }
+  var alphabets = given.items.map(cards => cards else start)
   for message in messages {
     for y, row in message {
-      if row.characters.size > layout.columns {
-        fail BadSample.too_wide(row.line_number, layout.columns)
-      }
-
+      if row.characters.size > columns { fail BadSample.too_wide(row.line_number, columns) }
       for x, character in row.characters {
-        kind = kinds.kind_of(y * layout.columns + x)
-        _ = card_for(edit alphabets[kind], character, may_add: given[kind] is none) catch e {
-          fail match e {
-            :no_room(_) =>
-              BadSample.kind_is_full(row.line_number, x + 1, character, layout.letters[kind])
-            :not_on_drum(_) =>
-              BadSample.not_on_kind(row.line_number, x + 1, character, layout.letters[kind])
-            :unprintable(_) | :repeated(_) => BadSample.character(row.line_number, e)
-          }
+        kind = given.kind_of(y * columns + x)
+        if alphabets[kind].card_of(character) is not none { continue }
+        add_card(edit alphabets[kind], character, is_given: given.items[kind] is not none) catch e {
+          fail refusal(e, row.line_number, x + 1, given.layout.map(layout => layout.letters[kind]))
         }
       }
     }
   }
 
-  for kind, cards in given {
-    if cards is none { alphabets[kind].sort() }
+  for kind, cards in given.items {
+    if cards is none and given.layout is not none { alphabets[kind].sort() }
   }
 
-  ByKind(layout, alphabets)
+  ByKind(given.layout, alphabets)
+}
+
+fn add_card(edit alphabet: Alphabet, character: Char, is_given: Bool) {
+  claim if is_given { fails and alphabet.characters == old alphabet.characters }
+
+  if not fits_a_card(character) { fail BadCharacter.unprintable(character) }
+  if is_given { fail BadCharacter.not_on_drum(character) }
+  _ = alphabet.add(character)
+}
+
+// If a kind's cards are at fault and it has a letter, the refusal names that and the column.
+fn refusal(problem: BadCharacter, line_number: Int, column: Int, kind_letter: Char?) -> BadSample {
+  letter = kind_letter else return :character(line_number, problem)
+  match problem {
+    :no_room(character) => :kind_is_full(line_number, column, character, letter)
+    :not_on_drum(character) => :not_on_kind(line_number, column, character, letter)
+    :unprintable(_) | :repeated(_) => :character(line_number, problem)
+  }
 }
 
 spec fn keeps_given(given: [Alphabet?], alphabets: [Alphabet]) -> Bool {
@@ -128,98 +140,68 @@ fn Sample.new(
   messages: [List<Row>],
   rows: Int,
   columns: Int,
-  originals: ByKind<Alphabet>,
-  may_add: Bool,
+  alphabets: ByKind<Alphabet>,
 ) -> Sample {
   proved require columns > 0 and every message in messages { fits(message, rows, columns) }
   claim if succeeds {
     result.spells_all(messages)
       and result.columns == columns
       and result.drum_count == rows * columns
-      and result.alphabets.layout == originals.layout
-      and (may_add or result.alphabets.items == originals.items)
+      and result.alphabets == alphabets
   }
 
-  drum_count = DrumCount.of(i128(rows) * columns) else fail BadSample.too_large
-
-  layout = originals.layout
-  var alphabets = copy originals.items
+  drum_count = count_drums(rows, columns)
   var screens: List<List<Card>> = [List.filled(drum_count, blank)]
   for index, message in messages {
     invariant screens.size == index + 1
 
-    screens.push(lay_out(message, rows, columns, originals, edit alphabets, may_add))
+    screens.push(lay_out(message, rows, columns, alphabets))
   }
 
-  Sample { alphabets: ByKind(layout, alphabets), drum_count, columns, screens }
-}
-
-// There's a screen for each message, which spells it from the top left and is otherwise blank.
-spec fn Sample.spells_all(self, messages: [List<Row>]) -> Bool {
-  @screens.size == messages.size + 1 and every index, message in messages {
-    spells(@screens[index + 1], @columns, @alphabets.layout, @alphabets.items, message)
-  }
-}
-
-// The whole message is on the screen, and each drum has its own kind's card for the character at
-// its position.
-spec fn spells(
-  screen: [Card],
-  columns: Int,
-  layout: Layout?,
-  alphabets: [Alphabet],
-  message: [Row],
-) -> Bool {
-  columns > 0 and fits(message, screen.size / columns, columns) and every drum, card in screen {
-    has_card(
-      alphabets,
-      named_kind(layout, drum),
-      card,
-      character_at(message, drum / columns, drum % columns),
-    )
-  }
-}
-
-spec fn has_card(alphabets: [Alphabet], kind: Kind, card: Card, character: Char) -> Bool {
-  kind < alphabets.size
-    and card < alphabets[kind].characters.size
-    and alphabets[kind].characters[card] == character
-}
-
-spec fn character_at(message: [Row], y: Int, x: Int) -> Char {
-  if message.get(y) is some(row) { row.characters.get(x) else ' ' } else { ' ' }
+  Sample { alphabets, drum_count, columns, screens }
 }
 
 fn lay_out(
   message: [Row],
   rows: Int,
   columns: DrumCount,
-  originals: ByKind<Alphabet>,
-  edit alphabets: List<Alphabet>,
-  may_add: Bool,
+  alphabets: ByKind<Alphabet>,
 ) -> List<Card> {
-  proved require fits(message, rows, columns) and alphabets.size == originals.items.size
-  claim if succeeds {
-    result.size == rows * columns and spells(result, columns, originals.layout, alphabets, message)
-  }
-
-  claim alphabets.size == old alphabets.size and every kind, earlier in old alphabets {
-    earlier.characters.is_prefix_of(alphabets[kind].characters)
-  }
-
-  claim may_add or alphabets == old alphabets
+  proved require fits(message, rows, columns)
+  claim result.size == rows * columns and spells(result, columns, alphabets, message)
 
   var screen = List.filled(rows * columns, blank)
   for y, row in message {
     for x, character in row.characters {
       drum = y * columns + x
-      screen[drum] = card_for(edit alphabets[originals.kind_of(drum)], character, may_add) catch e {
-        fail BadSample.character(row.line_number, e)
-      }
+      screen[drum] = alphabets.at(drum).card_of(character) else panic("its card was gathered")
     }
   }
 
   screen
+}
+
+// There's a screen for each message, which spells it from the top left and is otherwise blank.
+spec fn Sample.spells_all(self, messages: [List<Row>]) -> Bool {
+  @screens.size == messages.size + 1 and every index, message in messages {
+    spells(@screens[index + 1], @columns, @alphabets, message)
+  }
+}
+
+// The whole message is on the screen, and each drum has its own kind's card for the character at
+// its position.
+spec fn spells(screen: [Card], columns: Int, alphabets: ByKind<Alphabet>, message: [Row]) -> Bool {
+  columns > 0 and fits(message, screen.size / columns, columns) and every drum, card in screen {
+    has_card(alphabets.item_for(drum), card, character_at(message, drum / columns, drum % columns))
+  }
+}
+
+spec fn has_card(alphabet: Alphabet, card: Card, character: Char) -> Bool {
+  card < alphabet.characters.size and alphabet.characters[card] == character
+}
+
+spec fn character_at(message: [Row], y: Int, x: Int) -> Char {
+  if message.get(y) is some(row) { row.characters.get(x) else ' ' } else { ' ' }
 }
 
 pub fn Sample.messages(self) -> [List<Card>] { @screens[1..] }
@@ -239,18 +221,4 @@ pub fn Sample.original_orders(self) -> Orders {
 pub spec fn Sample.has_cards_of(self, orders: Orders) -> Bool {
   orders.layout == @alphabets.layout
     and every kind, order in orders.items { order.size == @alphabets.items[kind].size() }
-}
-
-fn card_for(edit alphabet: Alphabet, character: Char, may_add: Bool) -> Card {
-  claim if succeeds {
-    result < alphabet.size() and alphabet.characters[result] == character
-  }
-
-  claim every card, earlier in old alphabet.characters { alphabet.characters.get(card) == earlier }
-  claim may_add or alphabet.characters == old alphabet.characters
-
-  if alphabet.card_of(character) is some(card) { return card }
-  if not fits_a_card(character) { fail BadCharacter.unprintable(character) }
-  if not may_add { fail BadCharacter.not_on_drum(character) }
-  alphabet.add(character)
 }

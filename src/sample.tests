@@ -1,5 +1,5 @@
 import unicode
-import ./helpers { Letter, sample_on, small_drum }
+import ./helpers { Letter, sample_on, sample_with_drum, small_drum }
 
 fn spelled(text: Str) -> List<Text> {
   sample = Sample.parse(text)
@@ -24,9 +24,8 @@ test "the standard drum gains each new character once" {
 }
 
 test "a drum that's given gains nothing and loses nothing" {
-  drum = Alphabet.parse("CBA")
-  expect Sample.parse("AB", drum).alphabets.items[0].characters == [' ', 'C', 'B', 'A']
-  expect Sample.parse("AB\nAD", drum) fails :character(2, :not_on_drum('D'))
+  expect sample_with_drum("AB", "CBA").alphabets.items[0].characters == [' ', 'C', 'B', 'A']
+  expect sample_with_drum("AB\nAD", "CBA") fails :character(2, :not_on_drum('D'))
 }
 
 test "a sample needs a sign that can be built" {
@@ -73,7 +72,7 @@ test "ragged messages are accepted, on the smallest sign that fits them" (
 
 test "a character is only called missing if adding it to the drum would help" (character: Char) {
   text = "1{character}1"
-  _ = Sample.parse(text, Alphabet.parse("1")) catch e {
+  _ = sample_with_drum(text, "1") catch e {
     if e is :character(_, :not_on_drum(missing)) {
       expect Alphabet.parse("1{missing}").card_of(missing) == 2
     } else {

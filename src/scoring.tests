@@ -41,7 +41,7 @@ fn expect_plain_efforts(
   alphabet = alphabet_of(cards)
   lines =
     List.filled_by(messages, _ => alphabet.spell(List.filled_by(drums, _ => u8(rng.below(cards)))))
-  sample = Sample.parse(lines.join("\n"), alphabet)
+  sample = Sample.parse(lines.join("\n"), ByKind.uniform(some(alphabet)))
 
   var order = Order.original(cards), orders = List<Order>()
   for _ in 0..lanes + 3 {
@@ -74,7 +74,7 @@ test "a narrow kind's block holds the longest journeys that there are" {
   alphabet = alphabet_of(256)
   drums = each(1, 256)
   lines = List.filled_by(512, at => alphabet.spell(List.filled(drums, u8(255 - at % 256))))
-  sample = Sample.parse(lines.join("\n"), alphabet)
+  sample = Sample.parse(lines.join("\n"), ByKind.uniform(some(alphabet)))
   expect Scorer(sample.original_orders(), 0, sample, 1).efforts_of([Order.original(256)])
     == [Effort { ticks: 512 * 255 * drums, flaps: 512 * 255 * drums }]
 }
@@ -90,7 +90,7 @@ test "one drum among very many gives the plain answer, with any power" {
 
 test "a block holds the longest journeys that there are" {
   alphabet = alphabet_of(256)
-  sample = Sample.parse(alphabet.spell([255; 1000]), alphabet)
+  sample = Sample.parse(alphabet.spell([255; 1000]), ByKind.uniform(some(alphabet)))
   expect Scorer(sample.original_orders(), 0, sample, 2).efforts_of([Order.original(256)])
     == [Effort { ticks: 127_500, flaps: 255_000 }]
 }
@@ -112,7 +112,7 @@ test "with several kinds, each lane gives the plain answer for the whole sign" (
     text.add("\n")
   }
 
-  sample = Sample.parse_with_layout(text, layout, alphabets.items.map(alphabet => some(alphabet)))
+  sample = Sample.parse(text, alphabets.map(alphabet => some(alphabet)))
   var orders = sample.original_orders()
   for kind in [u8(0), 1, 2] {
     var order = orders.items[kind], candidates = List<Order>()
