@@ -5,7 +5,12 @@ import ./order { Card, CardCount, blank, max_cards }
 // This invisible character keeps NFC from merging two cards in a list, such as two vowel signs.
 const divider = '\u{34f}'
 
-pub type Alphabet { pub readonly characters: List<Char> }
+pub type Alphabet {
+  pub readonly characters: List<Char>,
+  // The card to try first for a character, by its code's last byte. Every character of a sample is
+  // looked up, and this spares most of them a search. A wrong guess only costs time.
+  guesses: [Card; 256] = [blank; 256],
+}
   claim 1 <= @characters.size <= max_cards and @characters[blank] == ' '
   // No character is on two cards.
   claim every i in 0..@characters.size {
@@ -56,8 +61,12 @@ pub fn Alphabet.card_of(self, character: Char) -> Card? {
     not @characters.has(character)
   }
 
+  guess = @guesses[last_byte(character)]
+  if @characters.get(guess) == character { return guess }
   u8(try @characters.find(character))
 }
+
+fn last_byte(character: Char) -> u8 { u8.wrap(Int(character)) }
 
 // Adds a card at the end of the drum.
 pub fn Alphabet.add(edit self, character: Char) -> Card {
@@ -68,11 +77,15 @@ pub fn Alphabet.add(edit self, character: Char) -> Card {
   if @characters.has(character) { fail BadCharacter.repeated(character) }
   card = u8.of(@characters.size) else fail BadCharacter.no_room(character)
   @characters.push(character)
+  @guesses[last_byte(character)] = card
   card
 }
 
 // Puts the cards after the blank in rising order of their codes.
-pub fn Alphabet.sort(edit self) { @characters[1..].sort() }
+pub fn Alphabet.sort(edit self) {
+  @characters[1..].sort()
+  for card, character in @characters { @guesses[last_byte(character)] = u8(card) }
+}
 
 pub fn Alphabet.spell(self, cards: [Card]) -> Text {
   var text = ""

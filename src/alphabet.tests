@@ -5,6 +5,14 @@ test "a drum starts with the blank" {
   expect alphabet.card_of('B') is none
 }
 
+test "characters whose codes end in the same byte each find their own card" {
+  var alphabet = Alphabet.parse("\u{241}\u{41}\u{141}")
+  wanted = ['\u{41}', '\u{141}', '\u{241}', '\u{441}']
+  expect wanted.map(character => alphabet.card_of(character)) == [2, 3, 1, none]
+  alphabet.sort()
+  expect wanted.map(character => alphabet.card_of(character)) == [1, 2, 3, none]
+}
+
 test "a letter and its accent share a card" {
   expect Alphabet.parse("E\u{301}").characters == [' ', 'É']
 }
