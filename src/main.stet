@@ -59,10 +59,10 @@ claim before Sign.show(sign, _, _) {
 }
 
 // The order that `plan` prints is the one that those signs have.
-claim before report.comparison(sample, chosen, motors, shows_risk) {
+claim before report.comparison(sample, chosen, motors, is_careful) {
   any cli.read<Options>(_, _, _, _, _) returned options {
     motors == options.motors
-      and shows_risk == options.careful
+      and is_careful == options.careful
       and chosen == planner.plan(sample, motors, options.careful)
   }
 }
@@ -143,7 +143,7 @@ fn print(output: [u8]) {
 fn print_plan(sample: Sample, options: Options) {
   print(report.heading(sample, options.motors))
   chosen = planner.plan(sample, options.motors, options.careful)
-  print(report.comparison(sample, chosen, options.motors, shows_risk: options.careful))
+  print(report.comparison(sample, chosen, options.motors, is_careful: options.careful))
 }
 
 fn build_sign(sample: Sample, options: Options) -> Sign {

@@ -10,53 +10,89 @@ import ./sample { Sample }
 import ./sign { Change, Sign }
 import ./timing { MotorLimit, sample_effort, tick_time, total_ticks }
 
+// How a report speaks of the sign's drums. Only a layout gives their kinds names.
+data Wording {
+  makeup: Text,             // What the drums are "of", in the heading.
+  kind_labels: List<Text>,  // What comes before each kind's cards in a run.
+}
+
+fn wording(sample: Sample) -> Wording {
+  match sample.alphabets.layout {
+    none => Wording {
+      makeup: sample.alphabets.items[0].size().with_noun("card"),
+      kind_labels: [""],
+    }
+    some(layout) => Wording {
+      makeup: layout.letters.size.with_noun("kind"),
+      kind_labels: layout.letters.map(letter => "kind {letter}, "),
+    }
+  }
+}
+
 pub fn heading(sample: Sample, motors: MotorLimit) -> Text {
   messages = sample.messages().size.with_noun("message", "messages")
-  makeup = if sample.alphabets.layout is not none {
-    sample.alphabets.items.size.with_noun("kind", "kinds")
-  } else {
-    sample.alphabets.items[0].size().with_noun("card", "cards")
-  }
-
+  makeup = wording(sample).makeup
   power = motors.with_noun("motor", "motors")
   "{messages} on {sample.rows()} x {sample.columns} drums of {makeup}, with power for {power}\n"
 }
 
 // With a layout, the kinds' cards follow the table. With none, the cards are its last column.
-pub fn comparison(sample: Sample, chosen: Orders, motors: MotorLimit, shows_risk: Bool) -> Text {
+pub fn comparison(sample: Sample, chosen: Orders, motors: MotorLimit, is_careful: Bool) -> Text {
   // A careful plan has the note exactly when some orders have less risk, and it names the least.
   claim (held_back_note called)
-    == (shows_risk and any orders: Orders {
+    == (is_careful and any orders: Orders {
       sample.has_cards_of(orders)
         and total_risk(orders, sample.messages()) < total_risk(chosen, sample.messages())
     })
 
   claim before held_back_note(least) { is_least_risk(least, sample) }
 
-  var rows: List<List<Text>> = [["", "time", "flaps"]]
-  var alignments: List<unicode.Align> = [:left, :right, :right]
-  if shows_risk {
-    rows[0].push("risk")
-    alignments.push(:right)
+  var columns = effort_columns(sample, chosen, motors), last_line = ""
+  if is_careful {
+    risks = [sample.original_orders(), chosen].map(orders => sample_risk(orders, sample))
+    columns.push(Column { title: "risk", cells: risks.map(risk => risk.with_commas()) })
+    last_line = note_if_held_back(sample, chosen_risk: risks[1])
   }
 
-  if chosen.layout is none { rows[0].push("cards after the blank") }
-  for (name, orders) in [("original", sample.original_orders()), ("chosen", chosen)] {
-    effort = sample_effort(orders, sample, motors)
-    var row: List<Text> = [name, seconds(effort.ticks), effort.flaps.with_commas()]
-    if shows_risk { row.push(sample_risk(orders, sample).with_commas()) }
-    if chosen.layout is none { row.push(cards(sample, orders, 0)) }
-    rows.push(row)
+  body = match sample.alphabets.layout {
+    none => format_columns(columns + [cards_column(sample, chosen)])
+    some(layout) => format_columns(columns) + kind_comparison(sample, chosen, layout)
   }
 
-  var text = unicode.format_table(rows, alignments)
-  if chosen.layout is some(layout) { text.add(kind_comparison(sample, chosen, layout)) }
-  if shows_risk {
-    least = least_risk(sample)
-    if least < sample_risk(chosen, sample) { text.add(held_back_note(least)) }
+  body + last_line
+}
+
+// A column of the comparison has a cell for the original orders, and then one for the chosen.
+data Column { title: Text, cells: List<Text>, alignment: unicode.Align = :right }
+
+fn effort_columns(sample: Sample, chosen: Orders, motors: MotorLimit) -> List<Column> {
+  efforts = [sample.original_orders(), chosen].map(orders => sample_effort(orders, sample, motors))
+  [
+    Column { title: "time", cells: efforts.map(effort => seconds(effort.ticks)) },
+    Column { title: "flaps", cells: efforts.map(effort => effort.flaps.with_commas()) },
+  ]
+}
+
+fn cards_column(sample: Sample, chosen: Orders) -> Column {
+  cells = [sample.original_orders(), chosen].map(orders => cards(sample, orders, 0))
+  Column { title: "cards after the blank", cells, alignment: :left }
+}
+
+fn format_columns(columns: [Column]) -> Text {
+  var rows: List<List<Text>> = [[""], ["original"], ["chosen"]]
+  var alignments: List<unicode.Align> = [:left]
+  for column in columns {
+    rows[0].push(column.title)
+    for at, cell in column.cells { rows[1 + at].push(cell) }
+    alignments.push(column.alignment)
   }
 
-  text
+  unicode.format_table(rows, alignments)
+}
+
+fn note_if_held_back(sample: Sample, chosen_risk: Int) -> Text {
+  least = least_risk(sample)
+  if least < chosen_risk { held_back_note(least) } else { "" }
 }
 
 fn held_back_note(least: Int) -> Text {
@@ -128,9 +164,8 @@ pub fn simulation<E>(edit sign: Sign, sample: Sample, ticks_per_frame: Int?, wri
 
 fn cards_in_use(sample: Sample, orders: Orders) -> Text {
   var text = ""
-  for kind in 0..orders.items.size {
-    if orders.layout is some(layout) { text.add("kind {layout.letters[kind]}, ") }
-    text.add("cards after the blank: {cards(sample, orders, kind)}\n")
+  for kind, label in wording(sample).kind_labels {
+    text.add("{label}cards after the blank: {cards(sample, orders, kind)}\n")
   }
 
   text

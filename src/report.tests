@@ -124,12 +124,12 @@ test "a careful plan names the least risk of all orders, just when it has more" 
   risk = sample_risk(chosen, sample)
   expect least <= risk
 
-  careful = comparison(sample, chosen, motors, shows_risk: true)
+  careful = comparison(sample, chosen, motors, is_careful: true)
   if risk == least {
     expect not careful.contains("slower")
   } else {
     expect careful.ends_with("\nslower orders can lower the risk to {least.with_commas()}\n")
   }
 
-  expect not comparison(sample, chosen, motors, shows_risk: false).contains("slower")
+  expect not comparison(sample, chosen, motors, is_careful: false).contains("slower")
 }
