@@ -1,13 +1,17 @@
-// Improves the order of each kind's cards by local swaps, until no swap helps the whole sign.
+// Improves the order of each kind's cards by local search, until no move helps the whole sign.
+//
+// `search` goes round the kinds, and `improve` goes round one kind's cards. Each card in turn makes
+// its best move, which is to trade places with another or to be carried past several. A kind that's
+// still gaining after many rounds also tries a leap, to the order in which its cards appear.
 import ./layout { Kind }
-import ./moves { after_move, moves_of }
-import ./order { Order, Orders }
+import ./moves { Move, after_move, moves_of }
+import ./order { Card, Order, Orders }
 import ./risk { Tally, sample_risk, total_risk }
 import ./sample { Sample }
 import ./scoring { Scorer }
 import ./timing { Effort, MotorLimit, sample_effort, total_ticks }
 
-// A search that has gone round a kind's cards this often tries a leap. An earlier one could set a
+// How often a search goes round a kind's cards before it tries the leap. An earlier one could set a
 // quick search off on a long way.
 const patient_rounds = 32
 
@@ -15,7 +19,7 @@ const patient_rounds = 32
 // more than `max_ticks`.
 data Goal { is_careful: Bool, max_ticks: Int? = none }
 
-data Score { risk: Int, effort: Effort }  // The risk is 0 if it doesn't count.
+data Score { risk: Int = 0, effort: Effort }  // Only a careful search counts the risk.
 
 fn Goal.is_too_slow(self, effort: Effort) -> Bool {
   @max_ticks is some(limit) and effort.ticks > limit
@@ -75,33 +79,40 @@ fn safest(sample: Sample, motors: MotorLimit) -> Orders {
   search(goal, if is_safer { fast } else { original }, sample, motors)
 }
 
+// The best that a search has found so far.
+data Best<T> {
+  choice: T,
+  score: Score,
+  tried: Int = 0,  // How many kinds or cards are known to have nothing better.
+}
+
+fn Best.offer<T>(edit self, goal: Goal, take choice: T, score: Score) {
+  if goal.rank(score) < goal.rank(@score) { self = Best { choice, score } }
+}
+
 // The kinds share the motors, so a new order for one can make a swap worthwhile in any other.
 fn search(goal: Goal, start: Orders, sample: Sample, motors: MotorLimit) -> Orders {
   proved require sample.has_cards_of(start)
   claim sample.has_cards_of(result)
   claim goal.standing(result, sample, motors) <= goal.standing(start, sample, motors)
 
-  var best = start
-  var least = goal.score(best, sample, motors)
-  var kind = 0, finished_kinds = 0
-  while finished_kinds < best.items.size {
-    invariant least.effort.ticks == total_ticks(best, sample.screens, motors)
-    invariant least.risk == goal.counted_risk(best, sample)
+  kinds = start.items.size
+  var best = Best { choice: start, score: goal.score(start, sample, motors) }, kind = 0
+  while best.tried < kinds {
+    invariant best.score.effort.ticks == total_ticks(best.choice, sample.screens, motors)
+    invariant best.score.risk == goal.counted_risk(best.choice, sample)
 
-    finished_kinds += 1
-    if improve(goal, best, u8(kind), sample, motors, least) is some(order) {
+    if improve(goal, best.choice, u8(kind), sample, motors, best.score) is some(order) {
       // The vector code and the tally only propose. It's the proved score that decides.
-      proposal = best.with_item(u8(kind), order)
-      score = goal.score(proposal, sample, motors)
-      if goal.rank(score) < goal.rank(least) {
-        (best, least, finished_kinds) = (proposal, score, 1)
-      }
+      proposal = best.choice.with_item(u8(kind), order)
+      best.offer(goal, proposal, goal.score(proposal, sample, motors))
     }
 
-    kind = (kind + 1) % best.items.size
+    best.tried += 1  // Even a kind that has just gained has no more to give.
+    kind = (kind + 1) % kinds
   }
 
-  best
+  best.choice
 }
 
 // Moves one kind's cards until no move helps, and returns their order if it beats `start`.
@@ -116,40 +127,67 @@ fn improve(
   proved require sample.has_cards_of(orders)
   claim if result is some(order) { order.size == orders.items[kind].size }
 
-  scorer = Scorer(orders, kind, sample, motors)
-  tally = if goal.is_careful { Tally(sample, kind) } else { none }
-  risk_of_others = start.risk - (tally?.risk(orders.items[kind]) else 0)
-  var best = orders.items[kind], least = start
-  var turn = 0, fruitless_cards = 0
-  while fruitless_cards < best.size {
-    // If a drum steps through its cards, long runs of them have to change places. That would take
-    // hundreds of rounds of moving one card at a time.
-    if turn == patient_rounds * best.size {
-      as_shown = order_of_appearance(sample, kind)
-      score = goal.score(orders.with_item(kind, as_shown), sample, motors)
-      if goal.rank(score) < goal.rank(least) {
-        (best, least, fruitless_cards) = (as_shown, score, 0)
-      }
-    }
+  judge = Judge(goal, orders, kind, sample, motors, start)
+  cards = orders.items[kind].size
+  var best = Best { choice: orders.items[kind], score: start }
+  for _ in 0..patient_rounds { move_each_card(edit best, goal, judge) }
 
-    card = u8(turn % best.size)
-    fruitless_cards += 1
-    moves = moves_of(card, best.size)
-    efforts = scorer.efforts(best, card, moves)
-    risks = tally?.risks(best, card, moves) else List.filled(moves.size, 0)
-    scores = List.filled_by(moves.size, at => {
-      Score { risk: risk_of_others + risks[at], effort: efforts[at] }
-    })
-
-    if scores.find_min_by(score => goal.rank(score)) is some(at)
-        and goal.rank(scores[at]) < goal.rank(least) {
-      (best, least, fruitless_cards) = (after_move(best, card, moves[at]), scores[at], 0)
-    }
-
-    turn += 1
+  // If a drum steps through its cards, long runs of them have to change places. That would take
+  // hundreds of rounds of moving one card at a time, so the search tries to leap there.
+  if best.tried < cards {
+    leap = order_of_appearance(sample, kind)
+    best.offer(goal, leap, goal.score(orders.with_item(kind, leap), sample, motors))
   }
 
-  if least == start { none } else { best }
+  while best.tried < cards { move_each_card(edit best, goal, judge) }
+  if best.score == start { none } else { best.choice }
+}
+
+// Goes once round the cards, but stops as soon as none of them has a move that helps.
+fn move_each_card(edit best: Best<Order>, goal: Goal, judge: Judge) {
+  claim best.choice.size == old best.choice.size
+
+  cards = best.choice.size
+  for card in 0..cards {
+    if best.tried == cards { return }
+    best.tried += 1  // A gain undoes this, since the card may then have another good move.
+    moves = moves_of(u8(card), cards)
+    scores = judge.scores(best.choice, u8(card), moves)
+    if scores.find_min_by(score => goal.rank(score)) is some(at) {
+      best.offer(goal, after_move(best.choice, u8(card), moves[at]), scores[at])
+    }
+  }
+}
+
+// Scores many moves of one kind's cards quickly, while the other kinds keep their orders.
+type Judge = fast(Scorer) | careful(Scorer, Tally, risk_of_others: Int)
+
+fn Judge.new(
+  goal: Goal,
+  orders: Orders,
+  kind: Kind,
+  sample: Sample,
+  motors: MotorLimit,
+  start: Score,
+) -> Judge {
+  scorer = Scorer(orders, kind, sample, motors)
+  if not goal.is_careful { return :fast(scorer) }
+  tally = Tally(sample, kind)
+  :careful(scorer, tally, start.risk - tally.risk(orders.items[kind]))
+}
+
+// Returns what `Goal.score` would if the kind had the order after each of these moves.
+fn Judge.scores(self, order: Order, card: Card, moves: [Move]) -> List<Score> {
+  match self {
+    :fast(scorer) => scorer.efforts(order, card, moves).map(effort => Score { effort })
+    :careful(scorer, tally, risk_of_others) => {
+      (risks, efforts) = (tally.risks(order, card, moves), scorer.efforts(order, card, moves))
+      List.filled_by(moves.size, at => Score {
+        risk: risk_of_others + risks[at],
+        effort: efforts[at],
+      })
+    }
+  }
 }
 
 // Returns the kind's cards in the order that the sample first shows them, taking a drum at a time.
