@@ -3,7 +3,7 @@ import ./alphabet { Alphabet }
 import ./helpers { sample_on, shuffled_order }
 import ./layout { ByKind, Layout }
 import ./moves { after_move, moves_of }
-import ./order { max_cards }
+import ./order { flaps_between }
 import ./timing { sample_effort }
 
 fn alphabet_of(cards: CardCount) -> Alphabet {
@@ -19,12 +19,12 @@ fn alphabet_of(cards: CardCount) -> Alphabet {
 fn Scorer.efforts_of(self, orders: [Order]) -> List<Effort> {
   var found = List<Effort>()
   for batch in orders.chunks(lanes) {
-    var places = [[u8(0); lanes]; max_cards]
+    var indexes = [[u8(0); lanes]; max_cards]
     for lane, order in batch {
-      for card in 0..order.size { places[card][lane] = order.places[card] }
+      for card in 0..order.size { indexes[card][lane] = order.places[card] }
     }
 
-    found.extend(@batch_efforts(places)[..batch.size])
+    found.extend(@batch_efforts(indexes)[..batch.size])
   }
 
   found
@@ -136,4 +136,18 @@ test "each move gets the plain answer for the order after it" (motors: MotorLimi
     == moves.map(
       move => sample_effort(ByKind.uniform(after_move(order, card, move)), sample, motors)
     )
+}
+
+test "each lane has the order after its move" (size: CardCount, choice: u8, seed: Int) {
+  order = shuffled_order(size, seed)
+  card = u8(choice % size)
+  for batch in moves_of(card, size).chunks(lanes) {
+    indexes = side_by_side(order, card, batch)
+    for lane, move in batch {
+      expect after_move(order, card, move)
+          .from_home()
+          .map(each => flaps_between(indexes[0][lane], indexes[each][lane], size))
+        == List.filled_by(size, place => place)
+    }
+  }
 }
