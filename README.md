@@ -130,7 +130,7 @@ With a layout, give each kind's cards by `--kind` in the same way, counting only
 | `--slip-rate P` | The chance that a simulated flap is missed | 0.001 |
 | `--seed N` | Chooses which flaps are missed | 1 |
 
-A line of `---`, even with spaces after it, is always a divider, and can't be shown. One is enough to
+A line of `---`, even with spaces after it, is always a separator, and can't be shown. One is enough to
 make all the other lines rows, so `123`, `---`, `456`, `789` is two messages, and the second has two
 rows.
 

@@ -1,6 +1,6 @@
 // Which kind of drum is at each position of a sign. The drums of one kind share their cards.
 
-// A kind is known by its place among the layout's letters.
+// A kind is known by its index among the layout's letters.
 pub type Kind = u8
 
 pub type Layout {

@@ -703,7 +703,8 @@ test "play and sound turn the careful order" with scenarios {
   })
 }
 
-test "a line of --- is a divider, even with spaces after it and a card to show it" with scenarios {
+test "a line of --- is a separator, even with spaces after it and a card to show it"
+    with scenarios {
   expected = """
     2 messages on 2 x 3 drums of 1 kind, with power for 8 motors
                 time  flaps

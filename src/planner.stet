@@ -198,7 +198,7 @@ fn order_of_appearance(sample: Sample, kind: Kind) -> Order {
   for drum in 0..sample.drum_count {
     if sample.alphabets.kind_of(drum) != kind { continue }
     for message in sample.messages() {
-      if order.places[message[drum]] >= placed {
+      if order.indexes[message[drum]] >= placed {
         order.swap(message[drum], order.cards[placed])
         placed += 1
       }

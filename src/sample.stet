@@ -211,7 +211,7 @@ pub fn Sample.rows(self) -> Int { @drum_count / @columns }
 pub fn Sample.original_orders(self) -> Orders {
   claim @has_cards_of(result)
   claim every order in result.items {
-    every card in 0..order.size { order.places[card] == card }
+    every card in 0..order.size { order.indexes[card] == card }
   }
 
   @alphabets.map(alphabet => Order.original(alphabet.size()))

@@ -13,7 +13,7 @@ const lanes = 32               // This many u16s fill a 512-bit vector.
 const drums_per_block = 256    // The flaps of this many journeys fit in a u16.
 const drums_per_part = 16_384  // Less work than this isn't worth another thread.
 
-// Each lane has the `places` of one order. They're stored by card, so that a single read gives a
+// Each lane has the `indexes` of one order. They're stored by card, so that a single read gives a
 // card's index in all of the orders.
 type LaneIndexes = [[u8; lanes]; max_cards]
 

@@ -21,7 +21,7 @@ fn Scorer.efforts_of(self, orders: [Order]) -> List<Effort> {
   for batch in orders.chunks(lanes) {
     var indexes = [[u8(0); lanes]; max_cards]
     for lane, order in batch {
-      for card in 0..order.size { indexes[card][lane] = order.places[card] }
+      for card in 0..order.size { indexes[card][lane] = order.indexes[card] }
     }
 
     found.extend(@batch_efforts(indexes)[..batch.size])
