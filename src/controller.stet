@@ -4,10 +4,9 @@
 // the sign. But a drum that can't wait any longer without delaying the message takes the power of
 // one that can. That's enough to finish in the fewest ticks possible.
 import ./drum { Drum }
-import ./layout { ByKind }
+import ./layout { ByKind, DrumCount }
 import ./order { CardCount }
-import ./sample { DrumCount }
-import ./schedule { total_is_at_least, wastes_nothing }
+import ./proofs/schedule { total_is_at_least, wastes_nothing }
 import ./timing { MotorLimit, change_ticks, fewest_ticks, largest }
 
 pub type DrumNumber = u32

@@ -1,5 +1,7 @@
 // Which kind of drum is at each position of a sign. The drums of one kind share their cards.
 
+pub type DrumCount = Int where 1 <= it <= 1 << 32  // A drum's number has to fit in four bytes.
+
 // A kind is known by its index among the layout's letters.
 pub type Kind = u8
 

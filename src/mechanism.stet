@@ -1,9 +1,8 @@
 // The simulated hardware: drums that sometimes miss a flap, and their home sensors.
 import random
 import ./controller { DrumNumber, Motors }
-import ./layout { ByKind }
+import ./layout { ByKind, DrumCount }
 import ./order { CardCount }
-import ./sample { DrumCount }
 
 // The chance that a pulse drops no flap. At 1, a drum could never find home.
 pub type SlipRate = F64 where 0.0 <= it < 1.0, "must be at least 0, and below 1"

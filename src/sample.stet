@@ -1,11 +1,9 @@
 // Reads the sign maker's messages, and lays them out on the sign that a layout describes, or else
 // on the smallest that fits them all.
 import ./alphabet { Alphabet, BadCharacter, fits_a_card }
-import ./layout { ByKind, Layout }
+import ./layout { ByKind, DrumCount, Layout }
 import ./messages { Row, extent, fits, split_messages }
 import ./order { Card, Order, Orders, blank, max_cards }
-
-pub type DrumCount = Int where 1 <= it <= 1 << 32  // A drum's number has to fit in four bytes.
 
 pub type Sample {
   pub readonly alphabets: ByKind<Alphabet>,

@@ -1,9 +1,9 @@
 // A whole simulated sign: the controller wired to the mechanism, and watched from outside.
 import ./controller { Controller, Motors, flaps_needed }
+import ./layout { DrumCount }
 import ./mechanism { Faults, Mechanism }
 import ./order { Card, Orders, blank }
-import ./sample { DrumCount }
-import ./schedule { drops_a_flap_each, saves_one_tick, wastes_nothing }
+import ./proofs/schedule { drops_a_flap_each, saves_one_tick, wastes_nothing }
 import ./timing { MotorLimit, change_ticks, journeys }
 
 pub type Sign {
