@@ -1,3 +1,5 @@
+import ./helpers { consecutive_characters }
+
 test "a drum starts with the blank" {
   alphabet = Alphabet.parse("AÉ東")
   expect alphabet.spell([3, 0, 2, 1]) == "東 ÉA"
@@ -27,11 +29,7 @@ test "a card has to show something" {
 }
 
 test "a drum holds 256 cards" {
-  var characters = ""
-  for code in 0x4e00..0x4eff {
-    characters.push_char(Char.of(u32(code)) else panic("it's valid"))
-  }
-
+  characters = consecutive_characters(0x4e00, 255).join("")
   expect Alphabet.parse(characters).size() == 256
   expect Alphabet.parse("{characters}A") fails :no_room('A')
 }

@@ -10,6 +10,7 @@ pub type Word = [Letter; 5]
 pub type Page = [Word; 5]
 pub type Side = Int where 1 <= it <= 5
 pub type FewMotors = Int where 1 <= it <= 6
+pub type KindNumber = Int where 0 <= it < 3
 
 pub const small_drum = " ABCDE"
 
@@ -20,6 +21,10 @@ pub fn shuffled_order(cards: CardCount, seed: Int) -> Order {
   var rng = random.new(seed), order = Order.original(cards)
   for card in 0..cards { order.swap(u8(card), u8(rng.below(cards))) }
   order
+}
+
+pub fn consecutive_characters(first_code: Int, count: Int) -> List<Text> {
+  List.filled_by(count, at => "{Char.of(u32(first_code + at)) else panic("it's valid")}")
 }
 
 pub fn spell(word: Word) -> Text { word.map(letter => "{Char(small_drum[letter])}").join("") }
@@ -52,4 +57,12 @@ pub fn sample_on(layout_text: Str, text: Str, given: [(Char, Str)] = []) -> Samp
   })
 
   Sample.parse(text, ByKind(layout, cards))
+}
+
+// Each column is of the kind with that number, and there's a blank message before the words. With
+// spare cards, kind a has every letter, out of order.
+pub fn mixed_sample(words: [Word], kinds: [KindNumber], has_spare_cards: Bool = false) -> Sample {
+  letters = kinds.map(kind => "{Char("abc"[kind])}").join("")
+  given: List<(Char, Str)> = if has_spare_cards { [('a', "EBDAC")] } else { [] }
+  sample_on(letters, "\n" + words.map(spell).join("\n"), given)
 }

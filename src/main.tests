@@ -1,5 +1,6 @@
 // These tests run the real main on a simulated machine.
 import server/scenarios { CommandResult, run_command, start_command, write_file }
+import ./helpers { consecutive_characters }
 
 fn with_tool(scene: fn()) {
   scenarios.run(main, autostart: false, files: [("countdown", "33\n22\n11\n")], scene)
@@ -315,12 +316,8 @@ test "run turns each kind's chosen order, on a sign as tall as its layout" with 
   })
 }
 
-fn run_of(first_code: Int, count: Int) -> List<Text> {
-  List.filled_by(count, at => "{Char.of(u32(first_code + at)) else panic("it's valid")}")
-}
-
 test "a sign may have more characters than one drum holds" with scenarios {
-  (latin, cyrillic) = (run_of(0x100, 130), run_of(0x400, 130))
+  (latin, cyrillic) = (consecutive_characters(0x100, 130), consecutive_characters(0x400, 130))
   input = List.filled_by(130, at => "{latin[at]}{cyrillic[at]}\n").join("")
   expected = """
     130 messages on 1 x 2 drums of 2 kinds, with power for 8 motors
@@ -391,10 +388,11 @@ test "messages that a layout can't show exit with 1" with scenarios {
       == refusal(1, "line 2: it's longer than the layout's 3 columns")
     expect run_command("run - --layout=pd --kind=d=12", input: "A1\nBA\n")
       == refusal(1, "line 2, column 2: 'A' isn't on kind d")
-    expect run_command("plan - --layout=p", input: run_of(0x100, 256).join("\n")) == refusal(
-      1,
-      "line 256, column 1: there's no room for 'ǿ' on kind p, as a drum holds 256 cards",
-    )
+    expect run_command("plan - --layout=p", input: consecutive_characters(0x100, 256).join("\n"))
+      == refusal(
+        1,
+        "line 256, column 1: there's no room for 'ǿ' on kind p, as a drum holds 256 cards",
+      )
   })
 }
 
@@ -838,7 +836,7 @@ test "a wide card that no message uses still widens every drum" with scenarios {
 
 test "the default drum has room for 219 other characters" with scenarios {
   with_tool(() => {
-    expect run_command("plan -", input: run_of(0x4e00, 220).join("\n") + "\n")
+    expect run_command("plan -", input: consecutive_characters(0x4e00, 220).join("\n") + "\n")
       == refusal(1, "line 220: there's no room for '仛', as a drum holds 256 cards")
   })
 }

@@ -1,6 +1,7 @@
 import random
 import ./helpers {
-  FewMotors, Word, drums_of, sample_on, sample_with_drum, small_drum, small_sample, spell,
+  FewMotors, KindNumber, Word, consecutive_characters, drums_of, mixed_sample, sample_on,
+  sample_with_drum, small_drum, small_sample, spell,
 }
 
 fn model_ticks(drum: Str, words: [Word], motors: Int) -> Int {
@@ -63,7 +64,7 @@ test "the order of appearance takes a kind's drums in turn, and leaves spare car
 
 test "a search that leaps still stops only when no swap helps" {
   // This search creeps for long enough to leap. The stray card in front makes the leap fall short.
-  var cards = List.filled_by(90, at => "{Char(u8('!' + at))}"), rng = random.new(1)
+  var cards = consecutive_characters(0x21, 90), rng = random.new(1)
   rng.shuffle(edit cards)
   sample = sample_on("a", "{cards[30]}\n{cards.join("\n")}")
   goal = Goal { is_careful: each(false, true) }
@@ -100,15 +101,12 @@ test "by a model's clock, the plan is no slower, and no swap would speed it up" 
   }
 }
 
-type KindNumber = Int where 0 <= it < 3
-
 test "by a model's clock, no swap within any kind helps the whole sign" (
   words: List<Word>,
   kinds: [KindNumber; 5],
   motors: FewMotors,
 ) {
-  letters = kinds.map(kind => "{Char("abc"[kind])}").join("")
-  sample = sample_on(letters, "\n" + words.map(spell).join("\n"))
+  sample = mixed_sample(words, kinds)
   chosen = plan(sample, motors)
   drums = spelled_drums(sample, chosen)
   originals = spelled_drums(sample, sample.original_orders())
@@ -194,9 +192,7 @@ test "by a model, a careful plan is no riskier and no slower, and no swap in tha
   has_spare_cards: Bool,
   motors: FewMotors,
 ) {
-  letters = kinds.map(kind => "{Char("abc"[kind])}").join("")
-  given: List<(Char, Str)> = if has_spare_cards { [('a', "EBDAC")] } else { [] }
-  sample = sample_on(letters, "\n" + words.map(spell).join("\n"), given)
+  sample = mixed_sample(words, kinds, has_spare_cards)
   drums = spelled_drums(sample, plan(sample, motors, is_careful: true))
   originals = spelled_drums(sample, sample.original_orders())
   expect drums.map(drum => drum.bytes.sorted()) == originals.map(drum => drum.bytes.sorted())

@@ -1,5 +1,7 @@
 import tasks
-import ./helpers { FewMotors, Page, Side, Word, page_sample, sample_on, spell }
+import ./helpers {
+  FewMotors, KindNumber, Page, Side, Word, mixed_sample, page_sample, sample_on, spell,
+}
 import ./mechanism { Faults }
 import ./planner
 
@@ -117,9 +119,7 @@ test "a careful plan names the least risk of all orders, just when it has more" 
   }
 
   least = shown.sum(model_least_risk)
-  letters = is_kind_b.map(is_b => if is_b { "b" } else { "a" }).join("")
-  given: List<(Char, Str)> = if has_spare_cards { [('a', "EBDAC")] } else { [] }
-  sample = sample_on(letters, "\n" + words.map(spell).join("\n"), given)
+  sample = mixed_sample(words, is_kind_b.map(is_b => KindNumber(Int(is_b))), has_spare_cards)
   chosen = planner.plan(sample, motors, is_careful: true)
   risk = sample_risk(chosen, sample)
   expect least <= risk

@@ -1,5 +1,7 @@
 import unicode
-import ./helpers { Letter, sample_on, sample_with_drum, small_drum }
+import ./helpers {
+  KindNumber, Letter, consecutive_characters, sample_on, sample_with_drum, small_drum,
+}
 
 fn spelled(text: Str) -> List<Text> {
   sample = Sample.parse(text)
@@ -121,16 +123,12 @@ test "a sign that's too large is refused before a bad line, unless it has a layo
 }
 
 test "each kind holds 256 cards of its own" {
-  lines = List.filled_by(255, at => {
-    [0x4e00, 0x5e00].map(first => "{Char.of(u32(first + at)) else panic("it's valid")}").join("")
-  })
-
-  text = lines.join("\n")
+  (left, right) = (consecutive_characters(0x4e00, 255), consecutive_characters(0x5e00, 255))
+  text = List.filled_by(255, at => left[at] + right[at]).join("\n")
   expect sample_on("ab", text).alphabets.items.map(alphabet => alphabet.size()) == [256, 256]
   expect sample_on("ab", "{text}\n A") fails :kind_is_full(256, 2, 'A', 'b')
 }
 
-type KindNumber = Int where 0 <= it < 3
 type ShortLine = List<Letter> where it.size <= 3
 
 // The claims allow any refusal, a taller sign, and spare cards in any order.

@@ -1,18 +1,13 @@
 import random
 import ./alphabet { Alphabet }
-import ./helpers { sample_on, shuffled_order }
+import ./helpers { consecutive_characters, sample_on, shuffled_order }
 import ./layout { ByKind, Layout }
 import ./moves { after_move, moves_of }
 import ./order { flaps_between }
 import ./timing { sample_effort }
 
 fn alphabet_of(cards: CardCount) -> Alphabet {
-  var alphabet = Alphabet.parse("")
-  for card in 1..cards {
-    _ = alphabet.add(Char.of(u32(0x4e00 + card)) else panic("it's valid"))
-  }
-
-  alphabet
+  Alphabet.parse(consecutive_characters(0x4e01, cards - 1).join(""))
 }
 
 // Times any orders, and not only those that are one move apart.
@@ -62,11 +57,11 @@ test "each lane gives the plain answer" (
   expect_plain_efforts(cards, 1 + Int(drums), 3, motors, seed)
 }
 
-test "so does a sample of several blocks and several parts" {
+test "each lane gives the plain answer for a sample of several blocks and several parts" {
   expect_plain_efforts(each(40, 256), each(256, 257, 600), 130, 8, 1)
 }
 
-test "so does a narrow sign, whose blocks have several changes" {
+test "each lane gives the plain answer for a narrow sign, whose blocks have several changes" {
   expect_plain_efforts(256, each(1, 3, 128), 300, each(1, 7), 1)
 }
 

@@ -1,6 +1,6 @@
 import bytes
 import random
-import ./helpers { FewMotors, Word, drums_of, small_sample }
+import ./helpers { FewMotors, Word, drums_of, shuffled_order, small_sample }
 import ./layout { ByKind, Layout }
 import ./order { CardCount, Order }
 import ./planner
@@ -22,7 +22,7 @@ test "without slips, each message appears in exactly the planned time" (
   }
 }
 
-test "a large sign keeps to the planned time too" {
+test "a large sign keeps to the planned time" {
   cards = each(2, 40, 256)
   motors = each(1, 7, 99, 100, Int.max_value())
   orders = drums_of(cards)
@@ -40,17 +40,13 @@ fn mixed_drums(sizes: [CardCount; 4]) -> Orders {
   ByKind(Layout.parse("aab/cdb"), sizes.map(size => Order.original(size)))
 }
 
-test "so does a sign of several kinds, in any orders" (
+test "a sign of several kinds keeps to the planned time, in any orders" (
   sizes: [CardCount; 4],
   motors: FewMotors,
   seed: Int,
 ) {
-  var rng = random.new(seed), shuffled = mixed_drums(sizes).items
-  for edit order in shuffled {
-    for card in 0..order.size { order.swap(u8(card), u8(rng.below(order.size))) }
-  }
-
-  orders = ByKind(mixed_drums(sizes).layout, shuffled)
+  var rng = random.new(seed)
+  orders = mixed_drums(sizes).map(order => shuffled_order(order.size, seed: rng.below(1 << 62)))
   var sign = Sign.new(orders, 12, motors, Faults {})
   for _ in 0..3 {
     message = List.filled_by(12, drum => u8(rng.below(orders.at(drum).size)))
