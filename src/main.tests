@@ -2,15 +2,29 @@
 import server/scenarios { CommandResult, run_command, start_command, write_file }
 import ./helpers { consecutive_characters }
 
+with scenarios
+
 fn with_tool(scene: fn()) {
   scenarios.run(main, autostart: false, files: [("countdown", "33\n22\n11\n")], scene)
+}
+
+// Runs one command, on a machine of its own.
+fn flapboard(arguments: Str, input: Str = "") -> CommandResult {
+  var outcome: CommandResult? = none
+  with_tool(() => { outcome = run_command(arguments, input) })
+  outcome else panic("the scene has run")
+}
+
+// The command succeeds, and prints exactly this.
+fn expect_output(arguments: Str, expected: Str, input: Str = "") {
+  expect flapboard(arguments, input) == CommandResult { stdout: expected }
 }
 
 fn refusal(exit_code: u8, message: Str) -> CommandResult {
   CommandResult { exit_code, stderr: "flapboard: {message}\n" }
 }
 
-test "plan compares the chosen order with the original" with scenarios {
+test "plan compares the chosen order with the original" {
   expected = """
     3 messages on 1 x 2 drums of 4 cards, with power for 1 motor
                 time  flaps  cards after the blank
@@ -18,13 +32,11 @@ test "plan compares the chosen order with the original" with scenarios {
     chosen    0.30 s      6  321
 
     """
-  with_tool(() => {
-    expect run_command("plan countdown --drum 123 --motors 1") == CommandResult { stdout: expected }
-  })
+  expect_output("plan countdown --drum 123 --motors 1", expected)
 }
 
 // With this seed, the first drum misses both of its first two flaps.
-test "run shows a slip, the search for home, and the correction" with scenarios {
+test "run shows a slip, the search for home, and the correction" {
   expected = """
     2 messages on 1 x 2 drums of 3 cards, with power for 8 motors
     cards after the blank: 12
@@ -63,28 +75,21 @@ test "run shows a slip, the search for home, and the correction" with scenarios 
 
     """
   arguments = "run - --drum 12 --keep-order --slip-rate 0.2 --seed 2 --frames 2"
-  with_tool(() => {
-    expect run_command(arguments, input: "22\n11\n") == CommandResult { stdout: expected }
-  })
+  expect_output(arguments, expected, input: "22\n11\n")
 }
 
-test "run takes the times that plan gave" with scenarios {
+test "run takes the times that plan gave" {
   arguments = "run countdown --drum 123 --motors 1 --slip-rate 0"
-  with_tool(() => {
-    expect run_command(arguments).stdout.contains("\n0.30 s in all, and 0 messages")
-    expect run_command("{arguments} --keep-order").stdout
-      .contains("\n0.90 s in all, and 0 messages")
-  })
+  expect flapboard(arguments).stdout.contains("\n0.30 s in all, and 0 messages")
+  expect flapboard("{arguments} --keep-order").stdout.contains("\n0.90 s in all, and 0 messages")
 }
 
-test "a repeated message settles at once" with scenarios {
-  with_tool(() => {
-    expect run_command("run -", input: "A\nA").stdout
-      .contains("message 2 settled in 0.00 s\n┌───┐\n│ A │\n└───┘\nno drum turned\n")
-  })
+test "a repeated message settles at once" {
+  expect flapboard("run -", input: "A\nA").stdout
+    .contains("message 2 settled in 0.00 s\n┌───┐\n│ A │\n└───┘\nno drum turned\n")
 }
 
-test "play draws a frame for each tick, over the one before" with scenarios {
+test "play draws a frame for each tick, over the one before" {
   frames = ["  ", "33", "22", "11"].map(cards => "┌────┐\n│ {cards} │\n└────┘\n")
   with_tool(() => {
     process = start_command("play countdown --drum 123 --slip-rate 0", has_terminal: true)
@@ -93,7 +98,7 @@ test "play draws a frame for each tick, over the one before" with scenarios {
   })
 }
 
-test "play needs a terminal that the sign fits" with scenarios {
+test "play needs a terminal that the sign fits" {
   with_tool(() => {
     expect run_command("play countdown")
       == refusal(2, "play needs a terminal of at least 6 columns and 4 lines")
@@ -104,7 +109,7 @@ test "play needs a terminal that the sign fits" with scenarios {
   })
 }
 
-test "play fills a terminal of 80 by 24, but for the line that it ends on" with scenarios {
+test "play fills a terminal of 80 by 24, but for the line that it ends on" {
   with_tool(() => {
     for (columns, rows, exit_code) in [(76, 21, 0), (77, 21, 2), (76, 22, 2)] {
       write_file("blank", "{" ".repeat(columns)}\n".repeat(rows) + "---")
@@ -113,7 +118,7 @@ test "play fills a terminal of 80 by 24, but for the line that it ends on" with 
   })
 }
 
-test "play pauses before each message, and takes 50 ms for each tick" with scenarios {
+test "play pauses before each message, and takes 50 ms for each tick" {
   with_tool(() => {
     start = Clock.monotonic()
     process = start_command("play countdown --drum 123 --slip-rate 0", has_terminal: true)
@@ -124,7 +129,7 @@ test "play pauses before each message, and takes 50 ms for each tick" with scena
   })
 }
 
-test "sound clatters for as long as each message turns, and is silent in the pause" with scenarios {
+test "sound clatters for as long as each message turns, and is silent in the pause" {
   (option, ticks) = each(("", 2), ("--keep-order", 6))
   with_tool(() => {
     process = start_command("sound countdown --drum 123 --motors 1 --slip-rate 0 {option}")
@@ -135,21 +140,19 @@ test "sound clatters for as long as each message turns, and is silent in the pau
   })
 }
 
-test "the seed alone chooses which flaps are missed" with scenarios {
+test "the seed alone chooses which flaps are missed" {
   arguments = "run countdown --keep-order --slip-rate 0.2 --seed"
-  with_tool(() => {
-    expect run_command("{arguments} 7") == run_command("{arguments} 7")
-    expect run_command("{arguments} 7").stdout != run_command("{arguments} 8").stdout
-  })
+  expect flapboard("{arguments} 7") == flapboard("{arguments} 7")
+  expect flapboard("{arguments} 7").stdout != flapboard("{arguments} 8").stdout
 }
 
-test "sound isn't written to a terminal" with scenarios {
+test "sound isn't written to a terminal" {
   with_tool(() => {
     expect start_command("sound countdown", has_terminal: true).wait_for_exit(1m) == 2
   })
 }
 
-test "bad messages exit with 1" with scenarios {
+test "bad messages exit with 1" {
   with_tool(() => {
     expect run_command("plan -", input: "") == refusal(1, "there are no messages")
     expect run_command("plan countdown --drum 13") == refusal(1, "line 2: '2' isn't on the drum")
@@ -160,19 +163,16 @@ test "bad messages exit with 1" with scenarios {
   })
 }
 
-test "a bad command line exits with 2" with scenarios {
-  with_tool(() => {
-    expect run_command("plan x") == refusal(2, "\"x\": no such file or folder")
-    expect run_command("plan countdown --drum 1231")
-      == refusal(2, "--drum: '1' is on the drum twice")
-    expect run_command("plan countdown --motors 0").exit_code == 2
-    for option in ["--frames 0", "--slip-rate 1", "--slip-rate -0.1", "--slip-rate nan"] {
-      expect run_command("run countdown {option}").exit_code == 2
-    }
-  })
+test "a bad command line exits with 2" {
+  expect flapboard("plan x") == refusal(2, "\"x\": no such file or folder")
+  expect flapboard("plan countdown --drum 1231") == refusal(2, "--drum: '1' is on the drum twice")
+  expect flapboard("plan countdown --motors 0").exit_code == 2
+  for option in ["--frames 0", "--slip-rate 1", "--slip-rate -0.1", "--slip-rate nan"] {
+    expect flapboard("run countdown {option}").exit_code == 2
+  }
 }
 
-test "a reader that goes away ends the tool with 141" with scenarios {
+test "a reader that goes away ends the tool with 141" {
   with_tool(() => {
     process = start_command("plan countdown")
     process.close_output()
@@ -181,7 +181,7 @@ test "a reader that goes away ends the tool with 141" with scenarios {
 }
 
 // Side by side, these two Tamil vowel signs are another way to write U+0BCA.
-test "a printed order can be given back to --drum, even if two cards could merge" with scenarios {
+test "a printed order can be given back to --drum, even if two cards could merge" {
   with_tool(() => {
     write_file("signs", "\u{bc6}\n\u{bbe}\n")
     plan = run_command("plan signs").stdout
@@ -193,21 +193,17 @@ test "a printed order can be given back to --drum, even if two cards could merge
 }
 
 // A drum that slips this often would take thousands of years to find home.
-test "a sound that's too long is refused without waiting for its end" with scenarios {
-  with_tool(() => {
-    expect run_command("sound - --slip-rate 0.999999999999", input: "A\n\n")
-      == refusal(1, "the sound is too long for a WAV file")
-  })
+test "a sound that's too long is refused without waiting for its end" {
+  expect flapboard("sound - --slip-rate 0.999999999999", input: "A\n\n")
+    == refusal(1, "the sound is too long for a WAV file")
 }
 
-test "an invisible character is named by its code, even with --drum" with scenarios {
-  with_tool(() => {
-    expect run_command("plan - --drum AB", input: "A\u{a0}B")
-      == refusal(1, "line 1: U+00A0 can't be printed on a card")
-  })
+test "an invisible character is named by its code, even with --drum" {
+  expect flapboard("plan - --drum AB", input: "A\u{a0}B")
+    == refusal(1, "line 1: U+00A0 can't be printed on a card")
 }
 
-test "with a layout, plan lists each kind's cards" with scenarios {
+test "with a layout, plan lists each kind's cards" {
   expected = """
     2 messages on 1 x 3 drums of 2 kinds, with power for 8 motors
                 time  flaps
@@ -221,13 +217,10 @@ test "with a layout, plan lists each kind's cards" with scenarios {
       chosen    21
 
     """
-  arguments = "plan - --layout=dcd"
-  with_tool(() => {
-    expect run_command(arguments, input: "2:2\n1:1\n") == CommandResult { stdout: expected }
-  })
+  expect_output("plan - --layout=dcd", expected, input: "2:2\n1:1\n")
 }
 
-test "a kind that no swap helps keeps its order" with scenarios {
+test "a kind that no swap helps keeps its order" {
   expected = """
     4 messages on 1 x 3 drums of 2 kinds, with power for 8 motors
                 time  flaps
@@ -241,15 +234,10 @@ test "a kind that no swap helps keeps its order" with scenarios {
       chosen    AB
 
     """
-  arguments = "plan - --layout=ppd"
-  with_tool(() => {
-    expect run_command(arguments, input: "AB1\nAB3\nBA2\nBB3\n")
-      == CommandResult { stdout: expected }
-  })
+  expect_output("plan - --layout=ppd", expected, input: "AB1\nAB3\nBA2\nBB3\n")
 }
 
-test "run simulates each kind's original with --keep-order, down a sign taller than its layout"
-    with scenarios {
+test "run simulates each kind's original with --keep-order, down a sign taller than its layout" {
   expected = """
     2 messages on 3 x 4 drums of 4 kinds, with power for 12 motors
     kind d, cards after the blank: 0123
@@ -279,13 +267,10 @@ test "run simulates each kind's original with --keep-order, down a sign taller t
 
     """
   arguments = "run - --layout=tttg/pgdg --kind=d=0123 --keep-order --slip-rate 0 --motors 12"
-  with_tool(() => {
-    expect run_command(arguments, input: "OUT\nB 2\nA 1\n---\nOUT\nA 1\n---\n")
-      == CommandResult { stdout: expected }
-  })
+  expect_output(arguments, expected, input: "OUT\nB 2\nA 1\n---\nOUT\nA 1\n---\n")
 }
 
-test "run turns each kind's chosen order, on a sign as tall as its layout" with scenarios {
+test "run turns each kind's chosen order, on a sign as tall as its layout" {
   expected = """
     2 messages on 2 x 2 drums of 2 kinds, with power for 1 motor
     kind d, cards after the blank: 21
@@ -311,12 +296,10 @@ test "run turns each kind's chosen order, on a sign as tall as its layout" with 
 
     """
   arguments = "run - --layout=dp/dp --kind=d=12 --kind=p=BA --motors 1 --slip-rate 0"
-  with_tool(() => {
-    expect run_command(arguments, input: "2B\n1A\n") == CommandResult { stdout: expected }
-  })
+  expect_output(arguments, expected, input: "2B\n1A\n")
 }
 
-test "a sign may have more characters than one drum holds" with scenarios {
+test "a sign may have more characters than one drum holds" {
   (latin, cyrillic) = (consecutive_characters(0x100, 130), consecutive_characters(0x400, 130))
   input = List.filled_by(130, at => "{latin[at]}{cyrillic[at]}\n").join("")
   expected = """
@@ -332,12 +315,10 @@ test "a sign may have more characters than one drum holds" with scenarios {
       chosen    '{cyrillic.join("")}'
 
     """
-  with_tool(() => {
-    expect run_command("plan - --layout=ab", input: input) == CommandResult { stdout: expected }
-  })
+  expect_output("plan - --layout=ab", expected, input)
 }
 
-test "a kind may have only the blank" with scenarios {
+test "a kind may have only the blank" {
   expected = """
     1 message on 2 x 2 drums of 1 kind, with power for 8 motors
                 time  flaps
@@ -349,13 +330,10 @@ test "a kind may have only the blank" with scenarios {
 
     """
   option = each("", "--kind=g=")
-  with_tool(() => {
-    expect run_command("plan - --layout=gg/gg {option}", input: "\n")
-      == CommandResult { stdout: expected }
-  })
+  expect_output("plan - --layout=gg/gg {option}", expected, input: "\n")
 }
 
-test "a kind's printed order can be given back to --kind" with scenarios {
+test "a kind's printed order can be given back to --kind" {
   with_tool(() => {
     write_file("signs", "\u{bc6}=\n\u{bd7}=\n")
     lines = run_command("plan signs --layout=ab").stdout.lines().map(line => copy line)
@@ -367,7 +345,7 @@ test "a kind's printed order can be given back to --kind" with scenarios {
   })
 }
 
-test "play and sound turn each kind's own drums" with scenarios {
+test "play and sound turn each kind's own drums" {
   options = "dots --layout=dcd --slip-rate 0"
   frames = ["   ", "2:2", "1:1"].map(cards => "┌─────┐\n│ {cards} │\n└─────┘\n")
   with_tool(() => {
@@ -382,21 +360,19 @@ test "play and sound turn each kind's own drums" with scenarios {
   })
 }
 
-test "messages that a layout can't show exit with 1" with scenarios {
-  with_tool(() => {
-    expect run_command("plan - --layout=ddd", input: "123\n456 \n")
-      == refusal(1, "line 2: it's longer than the layout's 3 columns")
-    expect run_command("run - --layout=pd --kind=d=12", input: "A1\nBA\n")
-      == refusal(1, "line 2, column 2: 'A' isn't on kind d")
-    expect run_command("plan - --layout=p", input: consecutive_characters(0x100, 256).join("\n"))
-      == refusal(
-        1,
-        "line 256, column 1: there's no room for 'ǿ' on kind p, as a drum holds 256 cards",
-      )
-  })
+test "messages that a layout can't show exit with 1" {
+  expect flapboard("plan - --layout=ddd", input: "123\n456 \n")
+    == refusal(1, "line 2: it's longer than the layout's 3 columns")
+  expect flapboard("run - --layout=pd --kind=d=12", input: "A1\nBA\n")
+    == refusal(1, "line 2, column 2: 'A' isn't on kind d")
+  expect flapboard("plan - --layout=p", input: consecutive_characters(0x100, 256).join("\n"))
+    == refusal(
+      1,
+      "line 256, column 1: there's no room for 'ǿ' on kind p, as a drum holds 256 cards",
+    )
 }
 
-test "a bad layout or kind exits with 2, before the file is read" with scenarios {
+test "a bad layout or kind exits with 2, before the file is read" {
   malformed = "--kind: expected a letter from a to z, then = and its cards"
   cases: List<(Text, Text)> = [
     ("--layout=", "--layout: each row needs a letter for each column, as in ddcdd or ttttt/ddcdd"),
@@ -415,14 +391,12 @@ test "a bad layout or kind exits with 2, before the file is read" with scenarios
   ]
 
   command = each("plan", "run", "play", "sound")
-  with_tool(() => {
-    for (options, message) in cases {
-      expect run_command("{command} missing {options}") == refusal(2, message)
-    }
-  })
+  for (options, message) in cases {
+    expect flapboard("{command} missing {options}") == refusal(2, message)
+  }
 }
 
-test "with --careful, plan has a column for risk" with scenarios {
+test "with --careful, plan has a column for risk" {
   expected = """
     5 messages on 1 x 2 drums of 4 cards, with power for 8 motors
                 time  flaps  risk  cards after the blank
@@ -430,14 +404,10 @@ test "with --careful, plan has a column for risk" with scenarios {
     chosen    0.55 s     15    17  CAB
 
     """
-  arguments = "plan - --drum=ABC --careful"
-  with_tool(() => {
-    expect run_command(arguments, input: "CC\nBA\nBC\nCA\nAC\n")
-      == CommandResult { stdout: expected }
-  })
+  expect_output("plan - --drum=ABC --careful", expected, input: "CC\nBA\nBC\nCA\nAC\n")
 }
 
-test "with a layout, risk is the last column" with scenarios {
+test "with a layout, risk is the last column" {
   expected = """
     5 messages on 1 x 3 drums of 2 kinds, with power for 8 motors
                 time  flaps  risk
@@ -451,14 +421,10 @@ test "with a layout, risk is the last column" with scenarios {
       chosen    BA
 
     """
-  arguments = "plan - --layout=pdd --careful"
-  with_tool(() => {
-    expect run_command(arguments, input: "B12\nA31\nB23\nB23\nA11\n")
-      == CommandResult { stdout: expected }
-  })
+  expect_output("plan - --layout=pdd --careful", expected, input: "B12\nA31\nB23\nB23\nA11\n")
 }
 
-test "between equal risks, --careful chooses less time" with scenarios {
+test "between equal risks, --careful chooses less time" {
   expected = """
     2 messages on 1 x 2 drums of 3 cards, with power for 8 motors
                 time  flaps  risk  cards after the blank
@@ -466,13 +432,10 @@ test "between equal risks, --careful chooses less time" with scenarios {
     chosen    0.10 s      4     6  BA
 
     """
-  arguments = "plan - --drum=AB --careful"
-  with_tool(() => {
-    expect run_command(arguments, input: "BB\nAA\n") == CommandResult { stdout: expected }
-  })
+  expect_output("plan - --drum=AB --careful", expected, input: "BB\nAA\n")
 }
 
-test "with no gain, --careful keeps the original" with scenarios {
+test "with no gain, --careful keeps the original" {
   expected = """
     3 messages on 1 x 2 drums of 3 cards, with power for 8 motors
                 time  flaps  risk  cards after the blank
@@ -480,13 +443,10 @@ test "with no gain, --careful keeps the original" with scenarios {
     chosen    0.30 s      8     8  AB
 
     """
-  arguments = "plan - --drum=AB --careful"
-  with_tool(() => {
-    expect run_command(arguments, input: "AB\nBA\nAA\n") == CommandResult { stdout: expected }
-  })
+  expect_output("plan - --drum=AB --careful", expected, input: "AB\nBA\nAA\n")
 }
 
-test "a large risk is written and aligned as the flaps are" with scenarios {
+test "a large risk is written and aligned as the flaps are" {
   expected = """
     2 messages on 1 x 300 drums of 3 cards, with power for 8 motors
                 time  flaps   risk  cards after the blank
@@ -494,14 +454,10 @@ test "a large risk is written and aligned as the flaps are" with scenarios {
     chosen    1.90 s    300    600  AX
 
     """
-  arguments = "plan - --drum=XA --careful"
-  with_tool(() => {
-    expect run_command(arguments, input: ("A".repeat(300) + "\n").repeat(2))
-      == CommandResult { stdout: expected }
-  })
+  expect_output("plan - --drum=XA --careful", expected, input: ("A".repeat(300) + "\n").repeat(2))
 }
 
-test "run turns the careful order" with scenarios {
+test "run turns the careful order" {
   expected = """
     3 messages on 1 x 1 drums of 4 cards, with power for 1 motor
     cards after the blank: BCA
@@ -529,13 +485,10 @@ test "run turns the careful order" with scenarios {
     0.25 s in all, and 0 messages with a wrong card
 
     """
-  arguments = "run - --motors 1 --slip-rate 0 --drum=ABC --careful"
-  with_tool(() => {
-    expect run_command(arguments, input: "C\nB\nB\n") == CommandResult { stdout: expected }
-  })
+  expect_output("run - --motors 1 --slip-rate 0 --drum=ABC --careful", expected, input: "C\nB\nB\n")
 }
 
-test "--keep-order still simulates the original with --careful" with scenarios {
+test "--keep-order still simulates the original with --careful" {
   expected = """
     3 messages on 1 x 1 drums of 4 cards, with power for 1 motor
     cards after the blank: ABC
@@ -564,12 +517,10 @@ test "--keep-order still simulates the original with --careful" with scenarios {
 
     """
   arguments = "run - --motors 1 --slip-rate 0 --drum=ABC --careful --keep-order"
-  with_tool(() => {
-    expect run_command(arguments, input: "C\nB\nB\n") == CommandResult { stdout: expected }
-  })
+  expect_output(arguments, expected, input: "C\nB\nB\n")
 }
 
-test "--careful keeps the original if less risk would be slower, and says so" with scenarios {
+test "--careful keeps the original if less risk would be slower, and says so" {
   expected = """
     3 messages on 1 x 1 drums of 3 cards, with power for 8 motors
                 time  flaps  risk  cards after the blank
@@ -578,13 +529,10 @@ test "--careful keeps the original if less risk would be slower, and says so" wi
     slower orders can lower the risk to 4
 
     """
-  arguments = "plan - --drum=AB --careful"
-  with_tool(() => {
-    expect run_command(arguments, input: "A\nB\nB\n") == CommandResult { stdout: expected }
-  })
+  expect_output("plan - --drum=AB --careful", expected, input: "A\nB\nB\n")
 }
 
-test "a careful plan that gains may still be held back" with scenarios {
+test "a careful plan that gains may still be held back" {
   expected = """
     4 messages on 1 x 2 drums of 4 cards, with power for 8 motors
                 time  flaps  risk  cards after the blank
@@ -593,13 +541,10 @@ test "a careful plan that gains may still be held back" with scenarios {
     slower orders can lower the risk to 12
 
     """
-  with_tool(() => {
-    expect run_command("plan - --drum=ABC --careful", input: "BC\nCA\nBC\nCC\n")
-      == CommandResult { stdout: expected }
-  })
+  expect_output("plan - --drum=ABC --careful", expected, input: "BC\nCA\nBC\nCC\n")
 }
 
-test "the least risk comes after the kinds" with scenarios {
+test "the least risk comes after the kinds" {
   expected = """
     4 messages on 1 x 2 drums of 2 kinds, with power for 8 motors
                 time  flaps  risk
@@ -614,13 +559,10 @@ test "the least risk comes after the kinds" with scenarios {
     slower orders can lower the risk to 12
 
     """
-  with_tool(() => {
-    expect run_command("plan - --layout=pd --careful", input: "B2\nB3\nB1\nA3\n")
-      == CommandResult { stdout: expected }
-  })
+  expect_output("plan - --layout=pd --careful", expected, input: "B2\nB3\nB1\nA3\n")
 }
 
-test "the least risk is written as in the table" with scenarios {
+test "the least risk is written as in the table" {
   expected = """
     3 messages on 1 x 300 drums of 3 cards, with power for 8 motors
                 time  flaps   risk  cards after the blank
@@ -630,28 +572,21 @@ test "the least risk is written as in the table" with scenarios {
 
     """
   input = ["A", "B", "B"].map(card => card.repeat(300) + "\n").join("")
-  with_tool(() => {
-    expect run_command("plan - --drum=AB --careful", input: input)
-      == CommandResult { stdout: expected }
-  })
+  expect_output("plan - --drum=AB --careful", expected, input)
 }
 
-test "a shop is told what the original's time cost it" with scenarios {
-  with_tool(() => {
-    plan = run_command("plan - --careful", input: "OPEN\nWELCOME\n GOOD NIGHT\nCLOSED\n").stdout
-    expect plan.ends_with("\nslower orders can lower the risk to 140\n")
-  })
+test "a shop is told what the original's time cost it" {
+  plan = flapboard("plan - --careful", input: "OPEN\nWELCOME\n GOOD NIGHT\nCLOSED\n").stdout
+  expect plan.ends_with("\nslower orders can lower the risk to 140\n")
 }
 
-test "a drum with its commonest cards first keeps the least risk" with scenarios {
+test "a drum with its commonest cards first keeps the least risk" {
   arguments = "plan - --careful --drum=OECDGLNHIMPSTWABFJKQRUVXYZ0123456789"
-  with_tool(() => {
-    plan = run_command(arguments, input: "OPEN\nWELCOME\n GOOD NIGHT\nCLOSED\n").stdout
-    expect plan.lines().size == 4 and plan.lines()[3].contains(" 140 ")
-  })
+  plan = flapboard(arguments, input: "OPEN\nWELCOME\n GOOD NIGHT\nCLOSED\n").stdout
+  expect plan.lines().size == 4 and plan.lines()[3].contains(" 140 ")
 }
 
-test "run doesn't say that a careful order was held back" with scenarios {
+test "run doesn't say that a careful order was held back" {
   expected = """
     3 messages on 1 x 1 drums of 3 cards, with power for 1 motor
     cards after the blank: AB
@@ -679,14 +614,11 @@ test "run doesn't say that a careful order was held back" with scenarios {
     0.10 s in all, and 0 messages with a wrong card
 
     """
-  arguments = "run - --drum=AB --careful --motors 1 --slip-rate 0"
-  with_tool(() => {
-    expect run_command(arguments, input: "A\nB\nB\n") == CommandResult { stdout: expected }
-  })
+  expect_output("run - --drum=AB --careful --motors 1 --slip-rate 0", expected, input: "A\nB\nB\n")
 }
 
 // The careful order, BCA, is neither the original nor the fastest, which is CBA.
-test "play and sound turn the careful order" with scenarios {
+test "play and sound turn the careful order" {
   options = "stays --layout=p --kind=p=ABC --slip-rate 0 --careful"
   frames = [" ", "B", "C", "A", " ", "B"].map(card => "┌───┐\n│ {card} │\n└───┘\n")
   with_tool(() => {
@@ -701,8 +633,7 @@ test "play and sound turn the careful order" with scenarios {
   })
 }
 
-test "a line of --- is a separator, even with spaces after it and a card to show it"
-    with scenarios {
+test "a line of --- is a separator, even with spaces after it and a card to show it" {
   expected = """
     2 messages on 2 x 3 drums of 1 kind, with power for 8 motors
                 time  flaps
@@ -713,13 +644,10 @@ test "a line of --- is a separator, even with spaces after it and a card to show
       chosen    1-
 
     """
-  with_tool(() => {
-    expect run_command("plan - --layout=ddd --kind=d=1-", input: "111\n--- \n111\n111\n")
-      == CommandResult { stdout: expected }
-  })
+  expect_output("plan - --layout=ddd --kind=d=1-", expected, input: "111\n--- \n111\n111\n")
 }
 
-test "right-to-left text fills the drums from the left too" with scenarios {
+test "right-to-left text fills the drums from the left too" {
   expected = """
     1 message on 1 x 2 drums of 2 kinds, with power for 8 motors
                 time  flaps
@@ -733,13 +661,10 @@ test "right-to-left text fills the drums from the left too" with scenarios {
       chosen    '\u{5d0}'
 
     """
-  with_tool(() => {
-    expect run_command("plan - --layout=ab", input: "\u{5dc}\u{5d0}\n")
-      == CommandResult { stdout: expected }
-  })
+  expect_output("plan - --layout=ab", expected, input: "\u{5dc}\u{5d0}\n")
 }
 
-test "an empty line is a blank message, which the drum has to turn to" with scenarios {
+test "an empty line is a blank message, which the drum has to turn to" {
   expected = """
     3 messages on 1 x 1 drums of 3 cards, with power for 8 motors
                 time  flaps  cards after the blank
@@ -753,8 +678,7 @@ test "an empty line is a blank message, which the drum has to turn to" with scen
   })
 }
 
-test "the default drum gains cards as they appear, but none for a byte order mark or CR"
-    with scenarios {
+test "the default drum gains cards as they appear, but none for a byte order mark or CR" {
   expected = """
     2 messages on 1 x 1 drums of 39 cards, with power for 8 motors
     cards after the blank: 'ABCDEFGHIJKLMNOPQRSTUVWXYZ0123456789É:'
@@ -776,13 +700,10 @@ test "the default drum gains cards as they appear, but none for a byte order mar
     1.90 s in all, and 0 messages with a wrong card
 
     """
-  arguments = "run - --keep-order --slip-rate 0"
-  with_tool(() => {
-    expect run_command(arguments, input: "\u{feff}É\r\n:\r\n") == CommandResult { stdout: expected }
-  })
+  expect_output("run - --keep-order --slip-rate 0", expected, input: "\u{feff}É\r\n:\r\n")
 }
 
-test "the frames show a drum that can't wait taking another's power" with scenarios {
+test "the frames show a drum that can't wait taking another's power" {
   expected = """
     1 message on 1 x 3 drums of 3 cards, with power for 2 motors
     cards after the blank: AB
@@ -808,12 +729,10 @@ test "the frames show a drum that can't wait taking another's power" with scenar
 
     """
   arguments = "run - --drum=AB --keep-order --motors 2 --slip-rate 0 --frames 1"
-  with_tool(() => {
-    expect run_command(arguments, input: "AAB\n") == CommandResult { stdout: expected }
-  })
+  expect_output(arguments, expected, input: "AAB\n")
 }
 
-test "a wide card that no message uses still widens every drum" with scenarios {
+test "a wide card that no message uses still widens every drum" {
   expected = """
     1 message on 1 x 2 drums of 3 cards, with power for 8 motors
     cards after the blank: 'A東'
@@ -828,28 +747,19 @@ test "a wide card that no message uses still widens every drum" with scenarios {
     0.05 s in all, and 0 messages with a wrong card
 
     """
-  arguments = "run - --drum=A東 --slip-rate 0"
-  with_tool(() => {
-    expect run_command(arguments, input: "AA\n") == CommandResult { stdout: expected }
-  })
+  expect_output("run - --drum=A東 --slip-rate 0", expected, input: "AA\n")
 }
 
-test "the default drum has room for 219 other characters" with scenarios {
-  with_tool(() => {
-    expect run_command("plan -", input: consecutive_characters(0x4e00, 220).join("\n") + "\n")
-      == refusal(1, "line 220: there's no room for '仛', as a drum holds 256 cards")
-  })
+test "the default drum has room for 219 other characters" {
+  expect flapboard("plan -", input: consecutive_characters(0x4e00, 220).join("\n") + "\n")
+    == refusal(1, "line 220: there's no room for '仛', as a drum holds 256 cards")
 }
 
-test "only the first bad character is refused" with scenarios {
-  with_tool(() => {
-    expect run_command("plan - --drum=AB", input: "A\tB\nC\n")
-      == refusal(1, "line 1: U+0009 can't be printed on a card")
-  })
+test "only the first bad character is refused" {
+  expect flapboard("plan - --drum=AB", input: "A\tB\nC\n")
+    == refusal(1, "line 1: U+0009 can't be printed on a card")
 }
 
-test "with no layout, empty lines alone are no messages" with scenarios {
-  with_tool(() => {
-    expect run_command("plan -", input: "\n\n") == refusal(1, "there are no messages")
-  })
+test "with no layout, empty lines alone are no messages" {
+  expect flapboard("plan -", input: "\n\n") == refusal(1, "there are no messages")
 }
