@@ -31,55 +31,55 @@ expect_planned_time() {
   fi
 }
 
-check_sample() {
-  motors=$1
-  "$PROGRAM" plan sample --motors "$motors" > plan
-  original=$(awk '$1 == "original" { print $2 }' plan)
-  planned=$(awk '$1 == "chosen" { print $2 }' plan)
-  cards=$(awk '$1 == "chosen" { print $5 }' plan | tr -d "'")
-  awk "BEGIN { exit !($planned < $original) }" || { echo "no gain: $(cat plan)"; exit 1; }
-
-  expect_planned_time --motors "$motors"
-  # A drum that's built from the printed order is just as fast.
-  expect_planned_time --motors "$motors" --drum="$cards" --keep-order
+# Prints field $2 of the plan's row $1, without its commas.
+figure() {
+  awk "/^$1/ { print \$$2 }" plan | tr -d ,
 }
 
-check_layout() {
-  motors=$1
-  layout=$2
-  "$PROGRAM" plan sample --motors "$motors" --layout="$layout" > plan
-  original=$(awk '/^original/ { print $2 }' plan)
-  planned=$(awk '/^chosen/ { print $2 }' plan)
-  kinds=$(awk '/^kind/ { kind = substr($2, 1, 1) } /^  chosen/ { print "--kind=" kind "=" $2 }' plan)
-  awk "BEGIN { exit !($planned < $original) }" || { echo "no gain: $(cat plan)"; exit 1; }
-
-  expect_planned_time --motors "$motors" --layout="$layout"
-  # The shell reads each kind's printed order back, as it would if it were pasted.
-  eval "expect_planned_time --motors $motors --layout=$layout --keep-order" $kinds
+# Expects the comparison $1 to be true, or else prints the complaint $2.
+expect_true() {
+  awk "BEGIN { exit !($1) }" || { echo "$2: $(cat plan)"; exit 1; }
 }
 
-check_careful() {
-  "$PROGRAM" plan sample --careful "$@" > plan
-  original=$(awk '/^original/ { print $2 }' plan)
-  planned=$(awk '/^chosen/ { print $2 }' plan)
-  original_risk=$(awk '/^original/ { print $5 }' plan | tr -d ,)
-  risk=$(awk '/^chosen/ { print $5 }' plan | tr -d ,)
-  [ "$risk" -lt "$original_risk" ] || { echo "no gain: $(cat plan)"; exit 1; }
-  awk "BEGIN { exit !($planned <= $original) }" || { echo "slower: $(cat plan)"; exit 1; }
+# Prints the options that give the drums the plan's chosen orders.
+chosen_cards() {
+  awk '
+    /cards after the blank/ { has_cards = 1 }
+    /^chosen/ && has_cards { print "--drum=" $NF }
+    /^kind/ { kind = substr($2, 1, 1) }
+    /^  chosen/ { print "--kind=" kind "=" $2 }
+  ' plan
+}
 
-  expect_planned_time --careful "$@"
+# Plans the file `sample` with these options, expects a gain, and simulates what was chosen.
+check_plan() {
+  "$PROGRAM" plan sample "$@" > plan
+  original=$(figure original 2)
+  planned=$(figure chosen 2)
+  case "$*" in
+    *--careful*)
+      expect_true "$(figure chosen 5) < $(figure original 5)" "no less risk"
+      expect_true "$planned <= $original" "slower"
+      ;;
+    *) expect_true "$planned < $original" "no faster" ;;
+  esac
+
+  expect_planned_time "$@"
+  # Drums that are built from the printed orders are just as fast. The shell reads those back, as it
+  # would if they were pasted.
+  eval 'expect_planned_time "$@" --keep-order' $(chosen_cards)
 }
 
 messages 5000 10 32 > sample
-check_sample 24
-check_careful --motors 24
+check_plan --motors 24
+check_plan --motors 24 --careful
 
 # Kind g is past the end of every line, so it has only the blank.
-check_layout 24 ttttttttttttttttttttttttttttttttg/aaaaaaaaaaaaaaaabbbbbbbbbbbbbbbbg
+check_plan --motors 24 --layout=ttttttttttttttttttttttttttttttttg/aaaaaaaaaaaaaaaabbbbbbbbbbbbbbbbg
 
 # A million drums share a few motors.
 messages 2 1000 1000 > sample
-check_sample 16
+check_plan --motors 16
 stripes=$(awk 'BEGIN { for (pair = 0; pair < 500; pair++) printf "ab" }')
-check_layout 16 "$stripes"
-check_careful --motors 16 --layout="$stripes"
+check_plan --motors 16 --layout="$stripes"
+check_plan --motors 16 --layout="$stripes" --careful
