@@ -1,13 +1,24 @@
 # Clattering Flap Board
 
 A split-flap sign shows each character by turning a drum of hinged cards, and the drums only turn
-forward. `flapboard` takes your typical messages and swaps the cards into an order that changes
-between them faster. Then it simulates the sign: motors that share a power limit, flaps that get
-missed, and a home sensor on each drum that fires once a turn.
+forward. `flapboard` is for someone who makes such a sign. It takes your typical messages and swaps the
+cards into an order that changes between them faster. Then it simulates the sign, with motors that
+share a power limit, flaps that get missed, and a home sensor on each drum that fires once a turn.
+
+It's proved that every order has each card exactly once, that the chosen orders are never slower on
+your messages than the originals, that the motor limit is never exceeded, and that a detected slip is
+corrected before a message is complete. How good the orders are, and how they're printed, is only
+tested. [What's proved](#whats-proved) and [What's only tested](#whats-only-tested) have the details.
+
+With Stet installed, build the program in this folder. The examples run from here too, and `…` marks
+output that's left out.
 
     stet build -o tmp/flapboard
 
 ## Plan the drums
+
+Write your typical messages in a file, which is called the *sample*. It has a message on each line, or
+messages of several rows with a *separator*, a line of `---`, between them. Then give it to `plan`.
 
     $ tmp/flapboard plan samples/departures.txt
     6 messages on 3 x 18 drums of 39 cards, with power for 8 motors
@@ -15,11 +26,15 @@ missed, and a home sensor on each drum that fires once a turn.
     original  23.30 s  3,707  'ABCDEFGHIJKLMNOPQRSTUVWXYZ0123456789:Ü'
     chosen    14.70 s  2,344  '0L:4173S582U9RCNEÜIPBWZMFATXJHYVO6QKGD'
 
-The file has a message on each line, or messages of several rows with a line of `---` between them.
+Each row gives the time to show the whole sample from a blank sign, the number of flaps that fall, and
+the cards in the order to fit them, after the blank card. You can paste an order after `--drum=`.
+
 The search stops when no swap helps, so there may be a better order still. It gains most when your
 messages follow a pattern: going from A to B and back takes a whole turn in any order.
 
 ## Run the sign
+
+`run` plans the drums in the same way, and then simulates each message and reports how it went.
 
     $ tmp/flapboard run samples/cafe.txt --slip-rate 0.005
     …
@@ -33,7 +48,8 @@ messages follow a pattern: going from A to B and back takes a whole turn in any 
 
 The controller can't see the cards. It detects a slip when a drum should have reached its blank card
 and the sensor stays silent, and it corrects that before the message is complete. A flap that's
-missed after the blank leaves a wrong card showing until the drum next comes round.
+missed after the blank leaves a wrong card showing until the drum next comes round. A wrong card on a
+drum that never has to turn again, like a clock's colon, stays wrong.
 
 `--frames N` also prints a frame every N ticks of 50 ms. Beside it are the motors: `*` is powered,
 `?` is powered and seeking home after a slip, and `.` is off.
@@ -47,7 +63,7 @@ missed after the blank leaves a wrong card showing until the drum next comes rou
     │                    │ ..................
     └────────────────────┘
 
-To watch it, or to hear it:
+`play` shows the sign changing in your terminal, and `sound` writes its clatter as a WAV file.
 
     tmp/flapboard play samples/departures.txt
     tmp/flapboard sound samples/departures.txt > tmp/clatter.wav
@@ -103,8 +119,11 @@ The *least risk* is the lowest that any orders of the same cards have. If the ch
     chosen    4.90 s    436   197  CDESGLITHKMNOPWRFJUVQXYZ0123456789BA
     slower orders can lower the risk to 140
 
-If you'll accept their time, give the cards by `--drum`, from the one that your sample shows most
-often to the one that it shows least, and then any spare ones. That order has the least risk.
+That line goes by risk alone. Many orders can share the least risk, and the planner doesn't time them
+all, so now and then such an order is no slower.
+
+If you'll accept the time of those orders, give the cards by `--drum`, from the one that your sample
+shows most often to the one that it shows least, and then any spare ones. That order has the least risk.
 `--careful` keeps it that low, and looks for a faster order among cards that are shown equally often.
 
     $ grep -v '^--- *$' tmp/shop.txt | grep -o '[^ ]' | sort | uniq -c | sort -srn | awk '{ printf "%s", $2 }'
@@ -137,8 +156,8 @@ rows.
 Characters fill the drums from the left, in the file's order. So a line of a right-to-left script,
 such as Hebrew or Arabic, must be written reversed.
 
-It exits with 1 for bad messages, 2 for a bad command line or a file that can't be read, and 3 if
-its results couldn't be written. If their reader goes away, as with `| head`, it exits with 141.
+The program exits with 1 for bad messages, 2 for a bad command line or a file that can't be read, and 3
+if its results couldn't be written. If their reader goes away, as with `| head`, it exits with 141.
 
 A drum of any kind takes four bytes, and four more while it's in the queue for power, however long it
 turns. Each message of the sample takes a byte for every drum of the sign. The planner needs four
@@ -157,6 +176,9 @@ motors. Without AVX-512, the ones that were tried took up to 1.6 times as long.
 | 100,000 such lines | The same | 20 s | 7 s |
 | 255 lines, each with a different character, shuffled | One drum of 256 cards | 0.2 s | 0.2 s |
 
+Planning times vary between samples of one size. Four draws of 10,000 lines on 256 cards took from 2.1 s
+to 7.8 s, where the table says 2.4 s.
+
 The time grows with the sample, with the square of a kind's cards, and with the number of kinds, since
 the planner goes round them until none gains. A large drum that goes through its cards in nearly the
 same order each time can take a few seconds, even for a short sample. `--careful` may search three times.
@@ -168,8 +190,8 @@ All of this holds with any mix of kinds. Without a layout, the drums are all of 
 **The cards**
 - Every order has each of its kind's cards exactly once, and no character is on two cards of a kind.
 - The cards of `--drum` or `--kind` are exactly the characters that you wrote, and the sample adds none
-  and takes none away. Text is first put in Unicode's composed form (NFC), and the invisible divider
-  U+034F is skipped in a list of cards.
+  and takes none away. Text is first put in Unicode's composed form (NFC). A list of cards may have an
+  invisible *divider*, U+034F, which keeps two cards from merging and is skipped.
 - If a sample is accepted, its lines are grouped into messages as described above. Each message is laid
   out in full from the top left, on cards of each drum's own kind, and the rest of the sign is blank.
 - Once a layout has been read, the sign is exactly as wide as it is, and at least as tall. A drum is of
@@ -215,24 +237,29 @@ to be printed.
 
 ## What's only tested
 
-- Reading the file and the options, including the layout's letters and which kind a `--kind` is for.
-- Which samples are refused, and that the sign is the smallest that fits them and any layout.
-- The original cards, where you don't give them: that the default drum starts with A-Z and 0-9, and
-  that a kind with no `--kind` has no spare cards, and starts in rising order.
-- All that's printed or played: the table and orders of `plan`, the frames, the map of motors, the rows
-  and columns of undetected slips, the other figures in a report, the pace of `play` and the sound.
-  That includes that `play` and `sound` go through the messages in order, and that a printed order
-  reads back as `--drum` or `--kind`.
-- That messages complete when flaps are missed, and that they're missed at the rate you asked for.
-- That the planner finishes, finds gains, and leaves no swap that would help. Its search isn't proved.
-  Each order that it finds is scored again by proved code, and is kept only if it's better.
-- That the planner takes only seconds on samples with many kinds, or with large drums that step through
+Tests check each of these, but none of them is proved.
+
+- The file and the options are read correctly, including the layout's letters and which kind a `--kind`
+  is for.
+- The right samples are refused, and the sign is the smallest that fits the sample and any layout.
+- Where you don't give the original cards, the default drum starts with A-Z and 0-9, and a kind has no
+  spare cards and starts in rising order.
+- All that's printed or played is right. That covers the table and orders of `plan`, the frames, the map
+  of motors, the rows and columns of undetected slips, the other figures in a report, the pace of `play`
+  and the sound.
+- `play` and `sound` go through the messages in order, and a printed order reads back as `--drum` or
+  `--kind`.
+- Messages complete when flaps are missed, and flaps are missed at the rate that you asked for.
+- The planner finishes, finds gains, and leaves no swap that would help. Its search isn't proved, but
+  each order that it finds is scored again by proved code, and is kept only if it's better.
+- The planner takes only seconds on samples with many kinds, or with large drums that step through
   their cards. `test/speed.py` times those, and needs Python 3 and `stet test --thorough --scripts`.
-- That `--careful` lowers the risk, breaks ties by time and then flaps, keeps the originals if it finds
-  no gain, and has no more risk than the fast orders.
-- The size of a drum, and that `run` needs no more memory for a longer change.
+- `--careful` lowers the risk, breaks ties by time and then flaps, keeps the originals if it finds no
+  gain, and has no more risk than the fast orders.
+- A drum takes the bytes given above, and `run` needs no more memory for a longer change.
 
 ## What's checked as it runs
 
 The program as a whole isn't proved free of panics. An index or a sum that the compiler can't prove
-safe is checked as it runs, and would stop the tool with exit code 101.
+safe is checked as it runs, and would stop the tool with exit code 101. So would a character of an
+accepted sample that turned out to have no card.

@@ -47,6 +47,12 @@ test "run shows a slip, the search for home, and the correction" {
   expect_output(arguments, expected, input: "22\n11\n")
 }
 
+// With this seed, the first drum misses both of its flaps.
+test "a wrong card stays wrong on a drum that never has to turn again" {
+  report = flapboard("run - --drum 12 --keep-order --slip-rate 0.2 --seed 2", "22\n21\n22\n").stdout
+  expect report.count("undetected slip: row 1, column 1 shows ' ' for '2'\n") == 3
+}
+
 test "the frames show a drum that can't wait taking another's power" {
   expected = """
     1 message on 1 x 3 drums of 3 cards, with power for 2 motors
