@@ -150,11 +150,7 @@ fn Sample.new(
 
   drum_count = count_drums(rows, columns)
   var screens: List<List<Card>> = [List.filled(drum_count, blank)]
-  for index, message in messages {
-    invariant screens.size == index + 1
-
-    screens.push(lay_out(message, rows, columns, alphabets))
-  }
+  for message in messages { screens.push(lay_out(message, rows, columns, alphabets)) }
 
   Sample { alphabets, drum_count, columns, screens }
 }
