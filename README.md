@@ -45,6 +45,7 @@ messages follow a pattern: going from A to B and back takes a whole turn in any 
     clatter ██████▇█▇▇▇▇▆▄▅▅▅▅▄▄▃▃▂
     137 flaps fell, 2 missed, 1 slip corrected, 8 motors at most
     undetected slip: row 1, column 2 shows 'I' for 'H'
+    …
 
 The controller can't see the cards. It detects a slip when a drum should have reached its blank card
 and the sensor stays silent, and it corrects that before the message is complete. A flap that's
@@ -62,6 +63,7 @@ drum that never has to turn again, like a clock's colon, stays wrong.
     │ 0:LL0              │ .****.............
     │                    │ ..................
     └────────────────────┘
+    …
 
 `play` shows the sign changing in your terminal, and `sound` writes its clatter as a WAV file.
 
